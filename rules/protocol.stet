@@ -1,0 +1,37 @@
+// How hard a team has to try before it gives up on a household.
+import ./slot { Slot, TimeOfDay }
+
+pub type AtLeastOne = Int where it >= 1
+pub type AtLeastTwo = Int where it >= 2
+
+// The survey's rules for revisits. A household is unreachable once it has been found away as often
+// as `attempts`, `times_of_day` and `days` all ask.
+pub data Protocol {
+  // Knocking twice in one slot is one attempt.
+  attempts: AtLeastTwo = 4,
+  // How many different times of day the attempts have to cover.
+  times_of_day: AtLeastTwo = 3,
+  // How many different dates they have to cover.
+  days: AtLeastOne = 2,
+  // The times of day at which the team makes visits.
+  working_times: List<TimeOfDay> = [:morning, :midday, :afternoon, :evening],
+  // How many days ahead an appointment may be, since the team has to stay for it.
+  appointment_days: Size = 7,
+}
+  where times_of_day <= TimeOfDay.all.count(time => working_times.has(time)),
+    "can't require more times of day than the team works"
+
+// What is still to be tried before a household may be closed as unreachable.
+pub data Shortfall { attempts: Int, times_of_day: Int, days: Int }
+
+pub fn Shortfall.is_none(self) -> Bool { @attempts == 0 and @times_of_day == 0 and @days == 0 }
+
+// `misses` are the slots in which the household was away, in any order and with any repeats.
+pub fn Protocol.shortfall(self, misses: [Slot]) -> Shortfall {
+  times_tried = TimeOfDay.all.count(time => misses.any(miss => miss.time == time))
+  Shortfall {
+    attempts: max(@attempts - Set.of(misses).size, 0),
+    times_of_day: max(@times_of_day - times_tried, 0),
+    days: max(@days - Set.of(misses.map(miss => miss.date)).size, 0),
+  }
+}

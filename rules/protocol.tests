@@ -1,0 +1,29 @@
+import /tests/helpers { on_day }
+
+fn is_enough(misses: [Slot]) -> Bool { Protocol {}.shortfall(misses).is_none() }
+
+test "with no attempts, all of the protocol is left" {
+  expect Protocol {}.shortfall([]) == Shortfall { attempts: 4, times_of_day: 3, days: 2 }
+}
+
+test "four attempts at three times of day on two days are enough, in any order" {
+  expect is_enough([
+    on_day(2, :evening),
+    on_day(1, :morning),
+    on_day(2, :morning),
+    on_day(1, :midday),
+  ])
+}
+
+test "attempts at too few times of day are never enough" {
+  expect not is_enough(List.filled_by(30, day => on_day(day / 2, TimeOfDay.all[day % 2])))
+}
+
+test "attempts that are all on one day aren't enough" {
+  expect not is_enough(TimeOfDay.all.map(time => on_day(1, time)))
+}
+
+test "knocking twice in one slot is one attempt" {
+  misses = [on_day(1, :morning), on_day(1, :midday), on_day(2, :evening), on_day(2, :evening)]
+  expect Protocol {}.shortfall(misses) == Shortfall { attempts: 1, times_of_day: 0, days: 0 }
+}

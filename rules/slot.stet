@@ -1,0 +1,16 @@
+// Field work is planned by the date and the time of day, both as they are in the village.
+import time
+
+// The field program decides at which hour each of these begins.
+pub type TimeOfDay = morning | midday | afternoon | evening
+
+// One time of day on one date. Every visit and appointment is in a slot.
+pub data Slot { date: time.Date, time: TimeOfDay }
+
+// Numbers the slots in the order that they happen.
+pub fn Slot.number(self) -> Int { @date.day_number() * 4 + Int(@time) }
+
+pub fn Slot.is_before(self, other: Slot) -> Bool { @number() < other.number() }
+
+// Counts the dates from `earlier` to this slot, whatever their times of day.
+pub fn Slot.days_since(self, earlier: Slot) -> Int { time.days_between(earlier.date, @date) }
