@@ -1,8 +1,22 @@
 import time
+import /rules/report { Absence, HouseholdNumber, InterviewerId, Outcome, Report }
 import /rules/slot { Slot, TimeOfDay }
 
 // Day 1 is Monday, 1 March 2027.
 pub fn on_day(day: Int, at: TimeOfDay) -> Slot {
   date = time.Date { year: 2027, month: 3, day: 1 }.plus_days(day - 1) else panic("no such day")
   Slot { date, time: at }
+}
+
+pub const away: Outcome = :away(Absence {})
+
+// A report from interviewer 1.
+pub fn visited(household: Int, slot: Slot, outcome: Outcome) -> Report {
+  Report { household: HouseholdNumber(household), interviewer: InterviewerId(1), slot, outcome }
+}
+
+// The fewest misses that satisfy the default protocol. They're on days 1 and 2.
+pub fn required_misses(household: Int) -> List<Report> {
+  slots = [on_day(1, :morning), on_day(1, :midday), on_day(2, :morning), on_day(2, :evening)]
+  slots.map(slot => visited(household, slot, away))
 }

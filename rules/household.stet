@@ -1,0 +1,125 @@
+// One sampled household. Its status is worked out from its reports, by the slots that they name, so
+// phones may send them late, twice or out of order.
+import ./protocol { Protocol, Shortfall }
+import ./report { Report }
+import ./slot { Slot, TimeOfDay }
+
+pub type Status =
+  // It's still to be visited.
+  | waiting
+  // It has an appointment, which may be overdue.
+  | booked(Slot)
+  | interviewed
+  | declined
+  | ineligible
+  | unable
+  | unreachable
+
+pub type Household { pub readonly reports: List<Report> = [] }
+
+pub fn Household.new() -> Household { Household {} }
+
+pub fn Household.record(edit self, report: Report) {
+  claim @reports.has(report)
+  claim @reports == old @reports or @reports == old @reports + [report]
+
+  @reports.push_unique(report)
+}
+
+pub fn Household.status(self, protocol: Protocol) -> Status {
+  // A refusal outranks every other report, whether that came before it or after.
+  claim (result is :declined) == any report in @reports { report.outcome is :declined }
+  claim (result is :interviewed)
+    == (result is not :declined and any report in @reports { report.outcome is :interviewed })
+
+  claim if result is :unreachable { @was_tried_as_required(protocol) }
+
+  // Nobody is written off because the team always came at the same time, or stood them up.
+  claim if result is :unreachable { @was_away_at_two_times() and @appointment() is none } by {
+    two_times_were_tried(self)
+  }
+
+  if @has_declined() { return :declined }
+  if @reports.any(report => report.outcome is :interviewed) { return :interviewed }
+  if @reports.any(report => report.outcome is :ineligible) { return :ineligible }
+  if @reports.any(report => report.outcome is :unable) { return :unable }
+  if @appointment() is some(slot) { return :booked(slot) }
+  if @awaits_speaker() { return :waiting }
+  if @shortfall(protocol).is_none() { :unreachable } else { :waiting }
+}
+
+pub fn Household.shortfall(self, protocol: Protocol) -> Shortfall {
+  claim result.attempts == max(protocol.attempts - @slots_away(), 0)
+  claim result.times_of_day == max(protocol.times_of_day - @times_away(), 0)
+  claim result.days == max(protocol.days - @days_away(), 0)
+
+  spec away = @reports.filter(report => report.outcome is :away(_))
+  prove @misses().map(miss => miss.date) == away.map(report => report.slot.date)
+  protocol.shortfall(@misses())
+}
+
+pub fn Household.has_declined(self) -> Bool { @reports.any(report => report.outcome is :declined) }
+
+// Returns the slots in which the household was found away.
+pub fn Household.misses(self) -> List<Slot> {
+  claim every time: TimeOfDay { result.any(miss => miss.time == time) == @was_away_at(time) }
+
+  @reports.filter(report => report.outcome is :away(_)).map(report => report.slot)
+}
+
+// Returns the latest appointment that the household made, unless it has been visited in that slot
+// or since. So an appointment that the team missed still stands.
+pub fn Household.appointment(self) -> Slot? {
+  booking = try @latest(report => report.outcome is :appointment(_))
+  :appointment(slot) = booking.outcome else panic("only appointments were searched")
+  if @reports.all(report => report.slot.is_before(slot)) { slot } else { none }
+}
+
+// Says whether somebody was home who needed another language, and nobody has been back since.
+pub fn Household.awaits_speaker(self) -> Bool {
+  @reports.any(
+    barrier => barrier.outcome is :needs_language(_)
+      and not @reports.any(
+        later => later.outcome is :away(_) and barrier.slot.is_before(later.slot)
+      )
+  )
+}
+
+// Returns the wanted report from the latest slot. Within a slot, that's the last one recorded.
+fn Household.latest(self, is_wanted: fn(Report) -> Bool) -> Report? {
+  @reports.filter(is_wanted).reversed().max_by(report => report.slot.number())
+}
+
+pub spec fn Household.was_tried_as_required(self, protocol: Protocol) -> Bool {
+  @slots_away() >= protocol.attempts
+    and @times_away() >= protocol.times_of_day
+    and @days_away() >= protocol.days
+}
+
+spec fn Household.slots_away(self) -> Int {
+  Set.of(@reports.filter(report => report.outcome is :away(_)).map(report => report.slot)).size
+}
+
+spec fn Household.days_away(self) -> Int {
+  Set.of(@reports.filter(report => report.outcome is :away(_)).map(report => report.slot.date)).size
+}
+
+spec fn Household.times_away(self) -> Int { TimeOfDay.all.count(time => @was_away_at(time)) }
+
+spec fn Household.was_away_at(self, time: TimeOfDay) -> Bool {
+  any report in @reports { report.outcome is :away(_) and report.slot.time == time }
+}
+
+spec fn Household.was_away_at_two_times(self) -> Bool {
+  any first in @reports {
+    any second in @reports {
+      first.outcome is :away(_)
+        and second.outcome is :away(_)
+        and first.slot.time != second.slot.time
+    }
+  }
+}
+
+proof fn two_times_were_tried(household: Household) {
+  claim if household.times_away() >= 2 { household.was_away_at_two_times() }
+}
