@@ -1,10 +1,12 @@
 // One sampled household. Its status is worked out from its reports, by the slots that they name, so
 // phones may send them late, twice or out of order.
 import ./protocol { Protocol, Shortfall }
-import ./report { Report }
+import ./report { Language, Report }
 import ./slot { Slot, TimeOfDay }
 
 pub type Status =
+  // Its reserve batch hasn't been released.
+  | in_reserve
   // It's still to be visited.
   | waiting
   // It has an appointment, which may be overdue.
@@ -15,9 +17,16 @@ pub type Status =
   | unable
   | unreachable
 
-pub type Household { pub readonly reports: List<Report> = [] }
+pub type Household {
+  // The main sample is batch 0, and the reserves follow from 1, in their drawn order.
+  pub readonly batch: Size,
+  listed_languages: List<Language>,
+  pub readonly reports: List<Report> = [],
+}
 
-pub fn Household.new() -> Household { Household {} }
+pub fn Household.new(batch: Size, languages: [Language]) -> Household {
+  Household { batch, listed_languages: languages }
+}
 
 pub fn Household.record(edit self, report: Report) {
   claim @reports.has(report)
@@ -26,6 +35,7 @@ pub fn Household.record(edit self, report: Report) {
   @reports.push_unique(report)
 }
 
+// Returns the status that it has once its batch is released.
 pub fn Household.status(self, protocol: Protocol) -> Status {
   // A refusal outranks every other report, whether that came before it or after.
   claim (result is :declined) == any report in @reports { report.outcome is :declined }

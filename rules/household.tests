@@ -2,7 +2,7 @@ import ./report { Outcome }
 import /tests/helpers { away, on_day, required_misses, visited }
 
 fn status_after(reports: [Report]) -> Status {
-  var household = Household()
+  var household = Household(0, [])
   for report in reports { household.record(report) }
   household.status(Protocol {})
 }

@@ -1,5 +1,6 @@
 import time
 import /rules/report { Absence, HouseholdNumber, InterviewerId, Outcome, Report }
+import /rules/sample { DrawnHousehold, Sample }
 import /rules/slot { Slot, TimeOfDay }
 
 // Day 1 is Monday, 1 March 2027.
@@ -19,4 +20,9 @@ pub fn visited(household: Int, slot: Slot, outcome: Outcome) -> Report {
 pub fn required_misses(household: Int) -> List<Report> {
   slots = [on_day(1, :morning), on_day(1, :midday), on_day(2, :morning), on_day(2, :evening)]
   slots.map(slot => visited(household, slot, away))
+}
+
+// Households whose languages aren't known.
+pub fn drawn(numbers: [Int]) -> List<DrawnHousehold> {
+  numbers.map(number => DrawnHousehold { number: HouseholdNumber(number) })
 }

@@ -1,0 +1,57 @@
+import /revisit { Village }
+import /rules/protocol { Protocol }
+import /rules/report { HouseholdNumber }
+import /rules/sample { DrawnTwice, Sample }
+import ./helpers { away, drawn, on_day, visited }
+
+const now = on_day(1, :midday)
+
+fn small_village() -> Village {
+  Village(Sample { target: 2, main: drawn([1, 2]), reserves: [drawn([3])] }, Protocol {})
+}
+
+test "the main sample starts out waiting, and the reserves held back" {
+  village = small_village()
+  expect village.status(HouseholdNumber(1)) == :waiting
+  expect village.status(HouseholdNumber(3)) == :in_reserve
+  expect village.status(HouseholdNumber(4)) is none
+}
+
+test "a household can't be drawn twice" {
+  sample = Sample { target: 1, main: drawn([1, 2]), reserves: [drawn([3]), drawn([each(2, 3)])] }
+  expect Village(sample, Protocol {}) fails DrawnTwice { .. }
+}
+
+test "a report changes its own household alone" {
+  var village = small_village()
+  expect village.record(visited(1, now, :interviewed), now) == :interviewed
+  expect village.status(HouseholdNumber(2)) == :waiting
+}
+
+test "an interview outside the released sample doesn't count" {
+  var village = small_village()
+  expect village.record(visited(3, now, :interviewed), now) fails :not_released
+  expect village.record(visited(4, now, :interviewed), now) fails :not_in_sample
+}
+
+test "a visit can't be in the future" {
+  var village = small_village()
+  expect village.record(visited(1, on_day(1, :afternoon), away), now) fails :visit_in_future
+}
+
+test "a refusal is kept even if it's misdated, or from a household in reserve" {
+  var village = small_village()
+  expect village.record(visited(1, on_day(9000, :morning), :declined), now) == :declined
+  expect village.record(visited(3, now, :declined), now) == :declined
+}
+
+test "an appointment is after its visit, and at most a week ahead" {
+  var village = small_village()
+  expect village.record(visited(1, now, :appointment(now)), now) fails :appointment_not_after_visit
+
+  too_far = visited(1, now, :appointment(on_day(9, :morning)))
+  expect village.record(too_far, now) fails :appointment_too_far_ahead(7)
+
+  last = on_day(8, :evening)
+  expect village.record(visited(1, now, :appointment(last)), now) == :booked(last)
+}
