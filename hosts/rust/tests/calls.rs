@@ -1,0 +1,55 @@
+//! Checks that values, failures and rejections cross between Rust and the library.
+use stet_revisit::*;
+
+fn march(day: i64, time: TimeOfDay) -> Slot {
+    Slot { date: TimeDate { year: 2027, month: 3, day }, time }
+}
+
+fn drawn(numbers: std::ops::Range<i64>) -> Vec<DrawnHousehold> {
+    numbers.map(|number| DrawnHousehold::with_defaults(HouseholdNumber(number))).collect()
+}
+
+/// Households 1 and 2 are the main sample, and 3 and 4 are its one reserve batch.
+fn small_sample() -> Sample {
+    Sample { target: 2, main: drawn(1..3), reserves: vec![drawn(3..5)] }
+}
+
+fn small_village() -> Village {
+    Village::new(&small_sample(), &Protocol::default()).unwrap()
+}
+
+fn report(household: i64, slot: Slot, outcome: Outcome) -> Report {
+    Report { household: HouseholdNumber(household), interviewer: InterviewerId(1), slot, outcome }
+}
+
+#[test]
+fn an_appointment_comes_back_as_the_status() {
+    let (now, agreed) = (march(1, TimeOfDay::Morning), march(2, TimeOfDay::Evening));
+    let status = small_village().record(&report(1, now, Outcome::Appointment(agreed)), &now);
+    assert_eq!(status.unwrap(), Status::Booked(agreed));
+}
+
+#[test]
+fn a_refused_report_arrives_as_its_own_type() {
+    let now = march(1, TimeOfDay::Morning);
+    let result = small_village().record(&report(3, now, Outcome::Interviewed), &now);
+    assert!(matches!(result, Err(stet::Error::Failed(BadReport::NotReleased))));
+}
+
+#[test]
+fn an_impossible_date_is_rejected_and_the_village_is_kept() {
+    let mut village = small_village();
+    let never = march(32, TimeOfDay::Morning);
+    let result = village.record(&report(1, never, Outcome::Interviewed), &never);
+    assert!(matches!(result, Err(stet::Error::Call(_))));
+    assert_eq!(village.status(HouseholdNumber(1)).unwrap(), Some(Status::Waiting));
+}
+
+#[test]
+fn a_protocol_needs_different_times_of_day_that_the_team_works() {
+    let one_time = Protocol { times_of_day: 1, ..Protocol::default() };
+    let mornings = Protocol { working_times: vec![TimeOfDay::Morning; 4], ..Protocol::default() };
+    for protocol in [one_time, mornings] {
+        assert!(matches!(Village::new(&small_sample(), &protocol), Err(stet::Error::Call(_))));
+    }
+}
