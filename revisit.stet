@@ -1,6 +1,7 @@
 // Tells a survey team which sampled households to visit and when, and when it can leave a village.
 // It has no clock and no files: the field program passes in the time, and keeps what's saved.
 import ./rules/household { Household, Status }
+import ./rules/progress { Progress, Verdict }
 import ./rules/protocol { Protocol }
 import ./rules/report { HouseholdNumber, Report }
 import ./rules/sample { DrawnTwice, Sample, is_in_batch }
@@ -20,6 +21,9 @@ pub type Village {
   // is in play, so part of a batch, or a batch out of turn, can't be.
   released_batches: Size = 0,
 }
+  claim @released_batches <= @reserve_batches
+  // A batch that has been released is never taken back.
+  claim every method { @released_batches >= old @released_batches }
   // No household is dropped or moved to another batch, and no refusal is forgotten.
   claim every method {
     every number, before in old @households {
@@ -120,3 +124,78 @@ fn Village.status_of(self, household: Household) -> Status {
 }
 
 fn Village.is_released(self, household: Household) -> Bool { household.batch <= @released_batches }
+
+// Releases as few batches as it takes to put the target within reach, and returns their households.
+fn Village.release_reserves(edit self) -> List<HouseholdNumber> {
+  claim identical(self, Village { ..old self, released_batches: @released_batches })
+  claim every batch in old @released_batches..@released_batches { @best_yield(batch) < @target }
+  claim @released_batches == @reserve_batches or @best_yield(@released_batches) >= @target
+
+  before = @released_batches
+  var released = before
+  while released < @reserve_batches and @best_yield(released) < @target { released += 1 }
+  @released_batches = released
+  @households.filter_map((number, household) => if before < household.batch <= released {
+    number
+  } else {
+    none
+  })
+}
+
+// Returns how many interviews the batches up to `last_batch` would give if every open household
+// answered.
+fn Village.best_yield(self, last_batch: Int) -> Size {
+  claim result == @households.count(
+    (_, household) => household.batch <= last_batch
+      and household.status(@protocol) is not :declined | :ineligible | :unable | :unreachable
+  )
+
+  @households.count(
+    (_, household) => household.batch <= last_batch and may_yield(household.status(@protocol))
+  )
+}
+
+fn may_yield(status: Status) -> Bool { status.is_open() or status is :interviewed }
+
+// Counts the outcomes so far, and says whether the team can leave.
+export fn Village.progress(self) -> Progress {
+  // Reaching the target isn't enough, or the households that are hard to find would be left out.
+  claim if result.verdict is not :stay {
+    every _, household in @households {
+      household.batch > @released_batches
+        or household.status(@protocol) is not :waiting | :booked(_)
+    }
+  }
+
+  claim result.interviewed == @households.count(
+    (_, household) => household.batch <= @released_batches
+      and household.status(@protocol) is :interviewed
+  )
+  claim (result.verdict is :leave) == (result.open == 0 and result.interviewed >= @target)
+  claim if result.verdict is :leave_short(_) { @released_batches == @reserve_batches }
+
+  open = @count_released(status => status.is_open())
+  interviewed = @count_released(status => status is :interviewed)
+  Progress {
+    verdict: @verdict(open, interviewed),
+    released_batches: @released_batches,
+    open,
+    interviewed,
+    declined: @count_released(status => status is :declined),
+    ineligible: @count_released(status => status is :ineligible),
+    unable: @count_released(status => status is :unable),
+    unreachable: @count_released(status => status is :unreachable),
+  }
+}
+
+fn Village.verdict(self, open: Size, interviewed: Size) -> Verdict {
+  if open > 0 { return :stay }
+  if interviewed >= @target { return :leave }
+  if @released_batches < @reserve_batches { :stay } else { :leave_short(@target - interviewed) }
+}
+
+fn Village.count_released(self, is_counted: fn(Status) -> Bool) -> Size {
+  @households.count(
+    (_, household) => @is_released(household) and is_counted(household.status(@protocol))
+  )
+}

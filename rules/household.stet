@@ -17,6 +17,12 @@ pub type Status =
   | unable
   | unreachable
 
+// Says whether the team still has work to do there.
+pub table Status.is_open(self) -> Bool {
+  :waiting or :booked(_) => true
+  :in_reserve or :interviewed or :declined or :ineligible or :unable or :unreachable => false
+}
+
 pub type Household {
   // The main sample is batch 0, and the reserves follow from 1, in their drawn order.
   pub readonly batch: Size,

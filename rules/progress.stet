@@ -1,0 +1,21 @@
+// How far a village's work has got.
+
+pub type Verdict =
+  // There are households to visit, or reserves to release.
+  | stay
+  // Every released household is closed, and the target is met.
+  | leave
+  // Every household is closed, reserves included, and the village is this many interviews short.
+  | leave_short(Int)
+
+// The counts are of released households.
+pub data Progress {
+  verdict: Verdict,
+  released_batches: Size,
+  open: Size,
+  interviewed: Size,
+  declined: Size,
+  ineligible: Size,
+  unable: Size,
+  unreachable: Size,
+}
