@@ -1,11 +1,14 @@
 // Tells a survey team which sampled households to visit and when, and when it can leave a village.
 // It has no clock and no files: the field program passes in the time, and keeps what's saved.
+import ./rules/dispatch
 import ./rules/household { Household, Status }
 import ./rules/progress { Progress, Verdict }
 import ./rules/protocol { Protocol }
 import ./rules/report { HouseholdNumber, Report }
 import ./rules/sample { DrawnTwice, Sample, is_in_batch }
 import ./rules/slot { Slot }
+import ./rules/team { Interviewer, ListedTwice, check_ids }
+import ./rules/visit { Plan, Visit }
 
 // A panic would cost the field program its village, so every index and sum has to be proved.
 must only panic explicitly
@@ -125,6 +128,39 @@ fn Village.status_of(self, household: Household) -> Status {
 
 fn Village.is_released(self, household: Household) -> Bool { household.batch <= @released_batches }
 
+// Releases any reserves that are needed, and gives out the visits for a slot. A household that's
+// given out isn't given out again until that visit is reported or handed back, so a second call for
+// the slot gives further visits.
+export fn Village.assign(edit self, slot: Slot, team: [Interviewer]) -> Plan fails ListedTwice {
+  claim if fails { identical(self, old self) }
+  claim if succeeds {
+    every visit in result.visits {
+      (old @households).get(visit.household) is some(household)
+        and household.batch <= @released_batches
+        and dispatch.is_proper(visit, household, slot, team)
+    }
+  }
+
+  claim if succeeds { dispatch.are_to_different_households(result.visits) }
+  claim if succeeds {
+    every visit in result.visits { @households[visit.household].open_visit == visit }
+  }
+
+  check_ids(team)
+  released = @release_reserves()
+  (visits, left_over) =
+    dispatch.choose_visits(@households, @released_batches, @protocol, slot, team)
+  dispatch.give_out(edit @households, visits)
+  Plan { released, visits, left_over }
+}
+
+// Takes back a visit that wasn't made, which doesn't count as an attempt. Returns false if that
+// visit isn't open.
+export fn Village.hand_back(edit self, visit: Visit) -> Bool {
+  edit household = @households.get(visit.household) else return false
+  household.hand_back(visit)
+}
+
 // Releases as few batches as it takes to put the target within reach, and returns their households.
 fn Village.release_reserves(edit self) -> List<HouseholdNumber> {
   claim identical(self, Village { ..old self, released_batches: @released_batches })
@@ -145,8 +181,8 @@ fn Village.release_reserves(edit self) -> List<HouseholdNumber> {
 // Returns how many interviews the batches up to `last_batch` would give if every open household
 // answered.
 fn Village.best_yield(self, last_batch: Int) -> Size {
-  claim result == @households.count(
-    (_, household) => household.batch <= last_batch
+  claim result == @households.values().count(
+    household => household.batch <= last_batch
       and household.status(@protocol) is not :declined | :ineligible | :unable | :unreachable
   )
 
@@ -163,12 +199,12 @@ export fn Village.progress(self) -> Progress {
   claim if result.verdict is not :stay {
     every _, household in @households {
       household.batch > @released_batches
-        or household.status(@protocol) is not :waiting | :booked(_)
+        or household.status(@protocol) is not :waiting | :booked(_) | :assigned(_)
     }
   }
 
-  claim result.interviewed == @households.count(
-    (_, household) => household.batch <= @released_batches
+  claim result.interviewed == @households.values().count(
+    household => household.batch <= @released_batches
       and household.status(@protocol) is :interviewed
   )
   claim (result.verdict is :leave) == (result.open == 0 and result.interviewed >= @target)

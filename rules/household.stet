@@ -3,6 +3,7 @@
 import ./protocol { Protocol, Shortfall }
 import ./report { Language, Report }
 import ./slot { Slot, TimeOfDay }
+import ./visit { Visit }
 
 pub type Status =
   // Its reserve batch hasn't been released.
@@ -11,6 +12,8 @@ pub type Status =
   | waiting
   // It has an appointment, which may be overdue.
   | booked(Slot)
+  // A visit has been given out, and hasn't been reported or handed back.
+  | assigned(Visit)
   | interviewed
   | declined
   | ineligible
@@ -19,7 +22,7 @@ pub type Status =
 
 // Says whether the team still has work to do there.
 pub table Status.is_open(self) -> Bool {
-  :waiting or :booked(_) => true
+  :waiting or :booked(_) or :assigned(_) => true
   :in_reserve or :interviewed or :declined or :ineligible or :unable or :unreachable => false
 }
 
@@ -28,7 +31,9 @@ pub type Household {
   pub readonly batch: Size,
   listed_languages: List<Language>,
   pub readonly reports: List<Report> = [],
+  pub readonly open_visit: Visit? = none,
 }
+  claim if @has_declined() { @open_visit is none }
 
 pub fn Household.new(batch: Size, languages: [Language]) -> Household {
   Household { batch, listed_languages: languages }
@@ -39,6 +44,26 @@ pub fn Household.record(edit self, report: Report) {
   claim @reports == old @reports or @reports == old @reports + [report]
 
   @reports.push_unique(report)
+  if @open_visit is some(visit) and settles(report, visit) { @open_visit = none }
+}
+
+// Says whether a report leaves no need to hear about the visit. One from an earlier slot or from
+// another interviewer usually doesn't, since the household may have declined on this visit.
+fn settles(report: Report, visit: Visit) -> Bool {
+  report.outcome is :interviewed | :declined | :ineligible | :unable
+    or (report.interviewer == visit.interviewer and not report.slot.is_before(visit.slot))
+}
+
+pub fn Household.assign(edit self, visit: Visit) {
+  proved require @may_be_visited(visit.slot)
+
+  @open_visit = visit
+}
+
+pub fn Household.hand_back(edit self, visit: Visit) -> Bool {
+  if @open_visit != visit { return false }
+  @open_visit = none
+  true
 }
 
 // Returns the status that it has once its batch is released.
@@ -59,6 +84,7 @@ pub fn Household.status(self, protocol: Protocol) -> Status {
   if @reports.any(report => report.outcome is :interviewed) { return :interviewed }
   if @reports.any(report => report.outcome is :ineligible) { return :ineligible }
   if @reports.any(report => report.outcome is :unable) { return :unable }
+  if @open_visit is some(visit) { return :assigned(visit) }
   if @appointment() is some(slot) { return :booked(slot) }
   if @awaits_speaker() { return :waiting }
   if @shortfall(protocol).is_none() { :unreachable } else { :waiting }
@@ -75,6 +101,15 @@ pub fn Household.shortfall(self, protocol: Protocol) -> Shortfall {
 }
 
 pub fn Household.has_declined(self) -> Bool { @reports.any(report => report.outcome is :declined) }
+
+pub fn Household.last_visit(self) -> Slot? { @latest(_ => true)?.slot }
+
+// What an interviewer heard at the door replaces what the sample listed.
+pub fn Household.languages(self) -> List<Language> {
+  barrier = @latest(report => report.outcome is :needs_language(_)) else return @listed_languages
+  :needs_language(language) = barrier.outcome else panic("only language barriers were searched")
+  [language]
+}
 
 // Returns the slots in which the household was found away.
 pub fn Household.misses(self) -> List<Slot> {
@@ -104,6 +139,12 @@ pub fn Household.awaits_speaker(self) -> Bool {
 // Returns the wanted report from the latest slot. Within a slot, that's the last one recorded.
 fn Household.latest(self, is_wanted: fn(Report) -> Bool) -> Report? {
   @reports.filter(is_wanted).reversed().max_by(report => report.slot.number())
+}
+
+pub spec fn Household.may_be_visited(self, slot: Slot) -> Bool {
+  (every report in @reports { report.outcome is not :declined | :interviewed })
+    and @open_visit is none
+    and if @appointment() is some(agreed) { not slot.is_before(agreed) }
 }
 
 pub spec fn Household.was_tried_as_required(self, protocol: Protocol) -> Bool {

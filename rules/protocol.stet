@@ -35,3 +35,13 @@ pub fn Protocol.shortfall(self, misses: [Slot]) -> Shortfall {
     days: max(@days - Set.of(misses.map(miss => miss.date)).size, 0),
   }
 }
+
+// Says whether a miss in this slot would bring the protocol nearer to its end. A time of day or a
+// date is repeated only if that leaves enough attempts for those that are still needed.
+pub fn Protocol.is_worth_an_attempt(self, misses: [Slot], slot: Slot) -> Bool {
+  left = @shortfall(misses)
+  is_new_time = misses.all(miss => miss.time != slot.time)
+  is_new_day = misses.all(miss => miss.date != slot.date)
+  (is_new_time or left.times_of_day == 0 or left.attempts > left.times_of_day)
+    and (is_new_day or left.days == 0 or left.attempts > left.days)
+}

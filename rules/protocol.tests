@@ -27,3 +27,16 @@ test "knocking twice in one slot is one attempt" {
   misses = [on_day(1, :morning), on_day(1, :midday), on_day(2, :evening), on_day(2, :evening)]
   expect Protocol {}.shortfall(misses) == Shortfall { attempts: 1, times_of_day: 0, days: 0 }
 }
+
+test "a time of day isn't repeated once the remaining attempts are needed for others" {
+  misses = [on_day(1, :morning), on_day(2, :morning)]
+  expect Protocol {}.is_worth_an_attempt(misses[..1], on_day(3, :morning))
+  expect not Protocol {}.is_worth_an_attempt(misses, on_day(3, :morning))
+  expect Protocol {}.is_worth_an_attempt(misses, on_day(2, :midday))
+}
+
+test "the last attempt is kept for a second day" {
+  misses = [on_day(1, :morning), on_day(1, :midday), on_day(1, :afternoon)]
+  expect not Protocol {}.is_worth_an_attempt(misses, on_day(1, :evening))
+  expect Protocol {}.is_worth_an_attempt(misses, on_day(2, :morning))
+}

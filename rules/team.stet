@@ -17,6 +17,21 @@ pub fn Interviewer.can_interview(self, languages: [Language]) -> Bool {
   languages.is_empty() or languages.any(language => @languages.has(language))
 }
 
+pub data ListedTwice { interviewer: InterviewerId }
+
+pub ListedTwice is Shown {
+  fn text(self) -> Text { "interviewer {Int(@interviewer)} is on the team twice" }
+}
+
+// With a shared id, one person could be sent on a visit that needs the other's language.
+pub fn check_ids(team: [Interviewer]) fails ListedTwice {
+  for at, interviewer in team {
+    if team[..at].any(earlier => earlier.id == interviewer.id) {
+      fail ListedTwice { interviewer: interviewer.id }
+    }
+  }
+}
+
 // Positions in the lists that `pair_up` was given.
 pub data Pair { household: Size, interviewer: Size }
 
@@ -25,10 +40,12 @@ pub data Pair { household: Size, interviewer: Size }
 // isn't used up on households that anybody could visit.
 pub fn pair_up(households: [List<Language>], team: [Interviewer]) -> List<Pair> {
   claim all_suit(result, households, team)
+  claim are_in_order(result)
 
   var pairs = List<Pair>(), room = team.map(interviewer => interviewer.visits)
   for household in 0..households.size {
     invariant room.size == team.size and all_suit(pairs, households, team)
+    invariant are_in_order(pairs) and every pair in pairs { pair.household < household }
 
     if room.all(visits => visits == 0) { break }
     (spare, offers) = find_room(household, pairs, room, households, team) else continue
@@ -38,6 +55,7 @@ pub fn pair_up(households: [List<Language>], team: [Interviewer]) -> List<Pair> 
     var free = spare
     while offers[free] is :take_over(at) {
       invariant free < team.size and all_suit(pairs, households, team)
+      invariant are_in_order(pairs) and every pair in pairs { pair.household < household }
       invariant are_sound(offers, household, pairs, households, team)
 
       free = replace(edit pairs[at].interviewer, free)
@@ -115,6 +133,12 @@ spec fn suits(
   0 <= household < households.size
     and 0 <= interviewer < team.size
     and team[interviewer].can_interview(households[household])
+}
+
+pub spec fn are_in_order(pairs: [Pair]) -> Bool {
+  every j in 0..pairs.size {
+    every i in 0..j { pairs[i].household < pairs[j].household }
+  }
 }
 
 pub spec fn all_suit(pairs: [Pair], households: [List<Language>], team: [Interviewer]) -> Bool {

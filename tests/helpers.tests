@@ -1,7 +1,8 @@
 import time
-import /rules/report { Absence, HouseholdNumber, InterviewerId, Outcome, Report }
+import /rules/report { Absence, HouseholdNumber, InterviewerId, Language, Outcome, Report }
 import /rules/sample { DrawnHousehold, Sample }
 import /rules/slot { Slot, TimeOfDay }
+import /rules/team { Interviewer }
 
 // Day 1 is Monday, 1 March 2027.
 pub fn on_day(day: Int, at: TimeOfDay) -> Slot {
@@ -25,4 +26,8 @@ pub fn required_misses(household: Int) -> List<Report> {
 // Households whose languages aren't known.
 pub fn drawn(numbers: [Int]) -> List<DrawnHousehold> {
   numbers.map(number => DrawnHousehold { number: HouseholdNumber(number) })
+}
+
+pub fn interviewer(id: Int, languages: [Language], visits: Size) -> Interviewer {
+  Interviewer { id: InterviewerId(id), languages, visits }
 }

@@ -1,0 +1,37 @@
+// The visits that are given to a team.
+import ./report { HouseholdNumber, InterviewerId }
+import ./slot { Slot }
+
+// Why a household is due a visit, with the most urgent reason first.
+pub type Purpose =
+  | appointment
+  // The team didn't come when it had agreed to.
+  | overdue_appointment
+  // The last interviewer found somebody home, but didn't speak their language.
+  | language_callback
+  | revisit
+  | first_visit
+
+pub data Visit {
+  household: HouseholdNumber,
+  interviewer: InterviewerId,
+  slot: Slot,
+  purpose: Purpose,
+}
+
+pub type Obstacle =
+  // Nobody on the team speaks the household's language.
+  | no_speaker
+  // Everyone who does has more urgent visits.
+  | no_room
+
+// A household that's due a visit, and didn't get one.
+pub data LeftOver { household: HouseholdNumber, purpose: Purpose, obstacle: Obstacle }
+
+pub data Plan {
+  // The reserves that this call released, in their drawn order.
+  released: List<HouseholdNumber>,
+  // The most urgent come first.
+  visits: List<Visit>,
+  left_over: List<LeftOver>,
+}
