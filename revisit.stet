@@ -4,9 +4,9 @@ import ./rules/dispatch
 import ./rules/household { Household, Status }
 import ./rules/progress { Progress, Verdict }
 import ./rules/protocol { Protocol }
-import ./rules/report { HouseholdNumber, Report }
+import ./rules/report { HouseholdNumber, Report, Whereabouts }
 import ./rules/sample { DrawnTwice, Sample, is_in_batch }
-import ./rules/slot { Slot }
+import ./rules/slot { Slot, TimeOfDay }
 import ./rules/team { Interviewer, ListedTwice, check_ids }
 import ./rules/visit { Plan, Visit }
 
@@ -234,4 +234,10 @@ fn Village.count_released(self, is_counted: fn(Status) -> Bool) -> Size {
   @households.count(
     (_, household) => @is_released(household) and is_counted(household.status(@protocol))
   )
+}
+
+// Returns what has been learned so far: the chance, from 0 to 1, that a household which was found
+// away at this place is home at this time of day.
+export fn Village.chance_at_home(self, whereabouts: Whereabouts, time: TimeOfDay) -> F64 {
+  dispatch.rhythm_of(@households).chance(whereabouts, time)
 }

@@ -2,6 +2,7 @@
 import ./household { Household }
 import ./protocol { Protocol }
 import ./report { HouseholdNumber }
+import ./rhythm { Rhythm }
 import ./slot { Slot }
 import ./team { Interviewer, pair_up }
 import ./timing
@@ -9,7 +10,7 @@ import ./visit { LeftOver, Obstacle, Purpose, Visit }
 
 pub type Households = Map<HouseholdNumber, Household>
 
-data Due { household: HouseholdNumber, purpose: Purpose }
+data Due { household: HouseholdNumber, purpose: Purpose, timeliness: F64 }
 
 pub fn choose_visits(
   households: Households,
@@ -64,16 +65,29 @@ fn find_due(
       and household.may_be_visited(slot)
   }
 
+  rhythm = rhythm_of(households)
   var due = List<Due>()
   for number, household in households {
     invariant has_no_repeats(due) and every one in due { not _rest.has(one.household) }
 
     if household.batch > released_batches { continue }
-    purpose = timing.purpose_of_visit(household, slot, protocol) else continue
-    due.push(Due { household: number, purpose })
+    purpose = timing.purpose_of_visit(household, slot, protocol, rhythm) else continue
+    timeliness = if purpose is :revisit {
+      timing.timeliness(household, slot, protocol, rhythm)
+    } else {
+      1.0
+    }
+
+    due.push(Due { household: number, purpose, timeliness })
   }
 
-  due.sorted_by(one => Int(one.purpose))
+  due.sorted_by(one => (Int(one.purpose), -one.timeliness))
+}
+
+pub fn rhythm_of(households: Households) -> Rhythm {
+  var rhythm = Rhythm()
+  for _, household in households { rhythm.learn_from(household) }
+  rhythm
 }
 
 pub fn give_out(edit households: Households, visits: [Visit]) {

@@ -1,7 +1,7 @@
 // One sampled household. Its status is worked out from its reports, by the slots that they name, so
 // phones may send them late, twice or out of order.
 import ./protocol { Protocol, Shortfall }
-import ./report { Language, Report }
+import ./report { Absence, Language, Report, Whereabouts }
 import ./slot { Slot, TimeOfDay }
 import ./visit { Visit }
 
@@ -109,6 +109,28 @@ pub fn Household.languages(self) -> List<Language> {
   barrier = @latest(report => report.outcome is :needs_language(_)) else return @listed_languages
   :needs_language(language) = barrier.outcome else panic("only language barriers were searched")
   [language]
+}
+
+// Returns where the household was last said to be, or none if it has never been found away.
+pub fn Household.whereabouts(self) -> Whereabouts? {
+  if @misses().is_empty() { return none }
+  told = @latest(report => report.outcome is :away(absence) and absence.whereabouts != :unknown)
+  if told?.outcome is some(:away(absence)) { absence.whereabouts } else { :unknown }
+}
+
+// Returns when the household was last said to be coming home. A time of day that had already passed
+// means the next day.
+pub fn Household.expected_back(self) -> Slot? {
+  told = try @latest(report => report.outcome is :away(absence) and absence.back is not none)
+  :away(Absence { back: some(time), .. }) =
+    told.outcome else panic("only absences with a time were searched")
+  date = if Int(time) < Int(told.slot.time) {
+    try told.slot.date.plus_days(1)
+  } else {
+    told.slot.date
+  }
+
+  Slot { date, time }
 }
 
 // Returns the slots in which the household was found away.

@@ -1,15 +1,24 @@
 // Decides which households are due a visit in a slot.
 import ./household { Household }
 import ./protocol { Protocol }
+import ./rhythm { Rhythm }
 import ./slot { Slot }
 import ./visit { Purpose }
 
-// A visit may be put off for a better time, but not for more days than this, since the team may
-// never be free at that time.
+// Most visits are put off for a better time for no more days than this, since the team may be too
+// busy at that time.
 const patience_days = 2
 
+// A revisit is put off if its `timeliness` is below this.
+const fair_timeliness = 0.6
+
 // Returns why a released household should be visited in this slot, or none if it shouldn't.
-pub fn purpose_of_visit(household: Household, slot: Slot, protocol: Protocol) -> Purpose? {
+pub fn purpose_of_visit(
+  household: Household,
+  slot: Slot,
+  protocol: Protocol,
+  rhythm: Rhythm,
+) -> Purpose? {
   claim if result is not none { household.may_be_visited(slot) }
   claim if household.status(protocol) == :booked(slot) { result == :appointment }
 
@@ -20,7 +29,40 @@ pub fn purpose_of_visit(household: Household, slot: Slot, protocol: Protocol) ->
   last_visit = household.last_visit() else return :first_visit
   if not last_visit.is_before(slot) { return none }
   if household.awaits_speaker() { return :language_callback }
-  if protocol.is_worth_an_attempt(household.misses(), slot) { :revisit } else { none }
+  if is_time_to_revisit(household, last_visit, slot, protocol, rhythm) { :revisit } else { none }
+}
+
+fn is_time_to_revisit(
+  household: Household,
+  last_visit: Slot,
+  slot: Slot,
+  protocol: Protocol,
+  rhythm: Rhythm,
+) -> Bool {
+  misses = household.misses()
+  if not protocol.is_worth_an_attempt(misses, slot) { return false }
+  if household.expected_back() is some(back) and slot.is_before(back) { return false }
+
+  // The attempt that would close a household waits for its best time, however long that takes.
+  score = timeliness(household, slot, protocol, rhythm)
+  if protocol.shortfall(misses + [slot]).is_none() { return score >= 1.0 }
+  score >= fair_timeliness or slot.days_since(last_visit) > patience_days
+}
+
+// Compares this slot with the best time of day at which the team could usefully come, and is 1 if
+// it's as good. Each household is measured against itself, so being hard to find doesn't cost it
+// its turn.
+pub fn timeliness(household: Household, slot: Slot, protocol: Protocol, rhythm: Rhythm) -> F64 {
+  misses = household.misses()
+  now = rhythm.promise(household, slot.time)
+  var best = now
+  for time in protocol.working_times {
+    if protocol.is_worth_an_attempt(misses, Slot { ..slot, time }) {
+      best = max(best, rhythm.promise(household, time))
+    }
+  }
+
+  now / best
 }
 
 fn purpose_of_booking(agreed: Slot, slot: Slot) -> Purpose? {

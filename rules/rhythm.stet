@@ -1,0 +1,68 @@
+// Learns when a village's people come home from their fields and markets.
+import ./household { Household }
+import ./report { Whereabouts }
+import ./slot { TimeOfDay }
+
+data Tally { home: Size = 0, away: Size = 0 }
+
+// Only households that have been found away are counted, since those that are always home say
+// nothing about when the others return.
+pub type Rhythm { tallies: Map<(Whereabouts, TimeOfDay), Tally> = Map() }
+
+// Before anything is known, people who are out are taken to be likelier home as the day goes on.
+table first_guess(time: TimeOfDay) -> F64 {
+  :morning   => 0.4
+  :midday    => 0.45
+  :afternoon => 0.5
+  :evening   => 0.6
+}
+
+// The first guess counts for as much as this many visits.
+const weight_of_guess = 2.0
+
+pub fn Rhythm.new() -> Rhythm { Rhythm {} }
+
+pub fn Rhythm.learn_from(edit self, household: Household) {
+  whereabouts = household.whereabouts() else return
+  for report in household.reports {
+    match report.outcome {
+      :away(absence) => {
+        @note(whereabouts, report.slot.time, is_home: false)
+        if absence.back is some(back) { @note_return(whereabouts, report.slot.time, back) }
+      }
+      :interviewed | :declined | :appointment(_) | :needs_language(_) =>
+        @note(whereabouts, report.slot.time, is_home: true)
+      // These can be settled without finding anybody.
+      :ineligible | :unable => {}
+    }
+  }
+}
+
+// A neighbor's word counts as a visit at each time of day until the household is back.
+fn Rhythm.note_return(edit self, whereabouts: Whereabouts, asked: TimeOfDay, back: TimeOfDay) {
+  for time in TimeOfDay.all {
+    if Int(asked) < Int(time) < Int(back) { @note(whereabouts, time, is_home: false) }
+  }
+
+  @note(whereabouts, back, is_home: true)
+}
+
+fn Rhythm.note(edit self, whereabouts: Whereabouts, time: TimeOfDay, is_home: Bool) {
+  edit tally = @tallies.get_or_insert((whereabouts, time), Tally {})
+  if is_home { tally.home += 1 } else { tally.away += 1 }
+}
+
+// Returns the chance, above 0 and below 1, that people who go to this place are home at this time.
+pub fn Rhythm.chance(self, whereabouts: Whereabouts, time: TimeOfDay) -> F64 {
+  tally = @tallies.get((whereabouts, time)) else Tally {}
+  (F64(tally.home) + first_guess(time) * weight_of_guess)
+    / (F64(tally.home) + F64(tally.away) + weight_of_guess)
+}
+
+// Weighs up a time of day for one household. What was said about it counts for more than the
+// village's habits, and each of its own misses at that time counts against it.
+pub fn Rhythm.promise(self, household: Household, time: TimeOfDay) -> F64 {
+  usual = @chance(household.whereabouts() else :unknown, time)
+  expected = if household.expected_back()?.time == time { (usual + 1.0) / 2.0 } else { usual }
+  expected / F64(1 + household.misses().count(miss => miss.time == time))
+}

@@ -1,0 +1,84 @@
+import /revisit { Village }
+import /rules/protocol { Protocol }
+import /rules/report { Absence, Outcome, Whereabouts }
+import /rules/sample { Sample }
+import /rules/slot { Slot, TimeOfDay }
+import ./helpers { away, drawn, interviewer, on_day, visited }
+
+const start = on_day(1, :morning)
+
+fn village_of(size: Size, protocol: Protocol = Protocol {}) -> Village {
+  Village(Sample { target: 0, main: drawn(List.filled_by(size, at => at + 1)) }, protocol)
+}
+
+fn out_at(whereabouts: Whereabouts, back: TimeOfDay? = none) -> Outcome {
+  :away(Absence { whereabouts, back })
+}
+
+fn report(edit village: Village, households: [Int], slot: Slot, outcome: Outcome) {
+  for household in households { _ = village.record(visited(household, slot, outcome), slot) }
+}
+
+// Returns the households that would be visited, and leaves the village as it is.
+fn due(take village: Village, slot: Slot) -> List<Int> {
+  village.assign(slot, [interviewer(1, [], 99)]).visits.map(visit => Int(visit.household))
+}
+
+test "a household isn't visited before the neighbors expect it back" {
+  var village = village_of(1)
+  report(edit village, [1], start, out_at(:market, :afternoon))
+  expect due(village, on_day(1, :midday)) == []
+  expect due(village, on_day(1, :afternoon)) == [1]
+}
+
+test "back in the morning, said in the afternoon, means tomorrow" {
+  var village = village_of(1)
+  report(edit village, [1], on_day(1, :afternoon), out_at(:unknown, :morning))
+  expect due(village, on_day(1, :evening)) == []
+  expect due(village, on_day(2, :morning)) == [1]
+}
+
+test "what's said about some farmers times the visits to the others, and not to traders" {
+  var village = village_of(5)
+  report(edit village, [1, 2, 3], start, out_at(:fields, :evening))
+  report(edit village, [4], start, out_at(:fields))
+  report(edit village, [5], start, out_at(:market))
+  expect due(village, on_day(1, :midday)) == [5]
+  expect due(village, on_day(1, :evening)).has(4)
+}
+
+test "visits alone teach that this village's farmers are home at midday, and not in the evening" {
+  var village = village_of(5)
+  report(edit village, [1, 2, 3, 4], on_day(1, :evening), out_at(:fields))
+  report(edit village, [1, 2, 3, 4], on_day(2, :midday), :interviewed)
+  report(edit village, [5], on_day(3, :morning), out_at(:fields))
+  expect village.chance_at_home(:fields, :midday) > 0.8
+  expect village.chance_at_home(:fields, :evening) < 0.25
+  expect village.chance_at_home(:market, :evening) == 0.6
+  expect due(village, on_day(3, :midday)) == [5]
+  expect due(village, on_day(3, :evening)) == []
+}
+
+test "a revisit takes a poor time once it has waited two days for a good one" {
+  var village = village_of(1)
+  report(edit village, [1], start, out_at(:fields, :evening))
+  expect due(village, on_day(3, :midday)) == []
+  expect due(village, on_day(4, :midday)) == [1]
+}
+
+test "the last attempt waits for the best time that the team works" {
+  works_evenings = each(true, false)
+  times = TimeOfDay.all.filter(time => works_evenings or time != :evening)
+  var village = village_of(1, Protocol { attempts: 3, times_of_day: 2, working_times: times })
+  report(edit village, [1], start, away)
+  report(edit village, [1], on_day(1, :midday), away)
+  visited_at = times.filter(time => due(village, on_day(30, time)) == [1])
+  expect visited_at == [if works_evenings { TimeOfDay.evening } else { :afternoon }]
+}
+
+test "the household whose best time it is goes first" {
+  var village = village_of(3)
+  report(edit village, [2], start, out_at(:fields))
+  report(edit village, [3], start, out_at(:market, :midday))
+  expect due(village, on_day(1, :midday)) == [3, 2, 1]
+}
