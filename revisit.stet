@@ -1,5 +1,6 @@
 // Tells a survey team which sampled households to visit and when, and when it can leave a village.
 // It has no clock and no files: the field program passes in the time, and keeps what's saved.
+import json { Json }
 import ./rules/dispatch
 import ./rules/household { Household, Status }
 import ./rules/progress { Progress, Verdict }
@@ -22,9 +23,10 @@ pub type Village {
   reserve_batches: Size,
   // The reserves from batch 1 to this one have been released. Nothing else says whether a household
   // is in play, so part of a batch, or a batch out of turn, can't be.
-  released_batches: Size = 0,
+  released_batches: Size,
 }
   claim @released_batches <= @reserve_batches
+  claim every _, household in @households { household.batch <= @reserve_batches }
   // A batch that has been released is never taken back.
   claim every method { @released_batches >= old @released_batches }
   // No household is dropped or moved to another batch, and no refusal is forgotten.
@@ -35,6 +37,8 @@ pub type Village {
         and if before.has_declined() { after.has_declined() }
     }
   }
+
+Village is Json { is_saved = true }
 
 export fn Village.new(sample: Sample, protocol: Protocol) -> Village fails DrawnTwice {
   claim if succeeds { is_in_batch(result.households, sample.main, 0) }
@@ -55,6 +59,7 @@ export fn Village.new(sample: Sample, protocol: Protocol) -> Village fails Drawn
     target: sample.target,
     households: sample.households(),
     reserve_batches: sample.reserves.size,
+    released_batches: 0,
   }
 }
 
@@ -240,4 +245,23 @@ fn Village.count_released(self, is_counted: fn(Status) -> Bool) -> Size {
 // away at this place is home at this time of day.
 export fn Village.chance_at_home(self, whereabouts: Whereabouts, time: TimeOfDay) -> F64 {
   dispatch.rhythm_of(@households).chance(whereabouts, time)
+}
+
+// Returns the whole village as JSON. Store it after each change, and before interviewers are shown
+// their visits, since an older copy doesn't know who has declined since.
+export fn Village.save(self) -> Text {
+  claim json.try_decode<Village>(result) == self
+
+  json.encode(self)
+}
+
+pub data Unreadable { reason: Text }
+
+Unreadable is Shown {
+  fn text(self) -> Text { "the saved village can't be read: {@reason}" }
+}
+
+// Reads what `save` returned.
+export fn Village.load(saved: Str) -> Village fails Unreadable {
+  json.decode<Village>(saved) catch error { fail Unreadable { reason: "{error}" } }
 }

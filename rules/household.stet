@@ -1,5 +1,6 @@
 // One sampled household. Its status is worked out from its reports, by the slots that they name, so
 // phones may send them late, twice or out of order.
+import json { Json }
 import ./protocol { Protocol, Shortfall }
 import ./report { Absence, Language, Report, Whereabouts }
 import ./slot { Slot, TimeOfDay }
@@ -30,13 +31,15 @@ pub type Household {
   // The main sample is batch 0, and the reserves follow from 1, in their drawn order.
   pub readonly batch: Size,
   listed_languages: List<Language>,
-  pub readonly reports: List<Report> = [],
+  pub readonly reports: List<Report>,
   pub readonly open_visit: Visit? = none,
 }
-  claim if @has_declined() { @open_visit is none }
+  claim @open_visit is none or every report in @reports { report.outcome is not :declined }
+
+pub Household is Json
 
 pub fn Household.new(batch: Size, languages: [Language]) -> Household {
-  Household { batch, listed_languages: languages }
+  Household { batch, listed_languages: languages, reports: [] }
 }
 
 pub fn Household.record(edit self, report: Report) {

@@ -29,6 +29,10 @@ pub fn Sample.households(self) -> Map<HouseholdNumber, Household> fails DrawnTwi
     every at, batch in @reserves { is_in_batch(result, batch, at + 1) }
   }
 
+  claim if succeeds {
+    every _, household in result { household.batch <= @reserves.size }
+  }
+
   var households = Map<HouseholdNumber, Household>()
   add_batch(edit households, @main, 0)
   for at, batch in @reserves { add_batch(edit households, batch, at + 1) }
@@ -42,6 +46,9 @@ fn add_batch(
 ) {
   claim if succeeds { is_in_batch(households, drawn, batch) }
   claim every number, household in old households { households.get(number) == household }
+  claim every number, household in households {
+    (old households).has(number) or household.batch == batch
+  }
 
   for one in drawn {
     if households.has(one.number) { fail DrawnTwice { household: one.number } }
