@@ -1,0 +1,171 @@
+// Runs whole villages, with reports that come late or twice, and checks the rules in NOTES.md
+// against a logbook that's kept without any of the library's code.
+import random
+import /revisit { Village }
+import /rules/protocol { Protocol }
+import /rules/report { Absence, HouseholdNumber, Outcome, Report, Whereabouts }
+import /rules/sample { DrawnHousehold, Sample }
+import /rules/slot { Slot, TimeOfDay }
+import /rules/team { Interviewer }
+import /rules/visit { Plan, Visit }
+import ./helpers { interviewer, on_day }
+
+const batch_size = 3
+const batch_count = 4
+const crew: List<Interviewer> = [interviewer(0, ["lug"], 2), interviewer(1, ["lug", "teo"], 1)]
+
+// What the library has been told about one household.
+data Page {
+  misses: List<Slot> = [],
+  appointment: Slot? = none,
+  needs_ateso: Bool = false,
+  is_owed_a_visit: Bool = false,
+  is_out: Bool = false,
+  ending: Outcome? = none,
+}
+
+// Household n has page n, and the batches are runs of pages.
+data Logbook { protocol: Protocol, target: Size, pages: List<Page>, released: Size = batch_size }
+
+fn Logbook.is_unreachable(self, page: Page) -> Bool {
+  page.ending is none
+    and not page.is_out
+    and not page.is_owed_a_visit
+    and page.misses.size >= @protocol.attempts
+    and Set.of(page.misses.map(miss => miss.time)).size >= @protocol.times_of_day
+    and Set.of(page.misses.map(miss => miss.date)).size >= @protocol.days
+}
+
+fn Logbook.is_open(self, page: Page) -> Bool { page.ending is none and not @is_unreachable(page) }
+
+fn Logbook.is_short(self) -> Bool {
+  @pages[..@released].count(page => @is_open(page) or page.ending == :interviewed) < @target
+}
+
+fn Logbook.may_leave(self) -> Bool {
+  not @pages[..@released].any(page => @is_open(page))
+    and (not @is_short() or @released == @pages.size)
+}
+
+fn Logbook.check_plan(edit self, plan: Plan, now: Slot) {
+  before = @released
+  while @is_short() and @released < @pages.size { @released += batch_size }
+  expect plan.released == List.filled_by(@released - before, at => HouseholdNumber(before + at))
+
+  for visit in plan.visits {
+    number = Int(visit.household)
+    page = @pages[number]
+    expect number < @released and @is_open(page) and not page.is_out
+    expect not page.needs_ateso or visit.interviewer == crew[1].id
+    if page.appointment is some(agreed) {
+      expect (agreed.date.day_number(), Int(agreed.time)) <= (now.date.day_number(), Int(now.time))
+    }
+
+    @pages[number].is_out = true
+  }
+
+  for member in crew {
+    expect plan.visits.count(visit => visit.interviewer == member.id) <= member.visits
+  }
+
+  // An appointment is only ever missed for other appointments.
+  for number, page in @pages {
+    if page.appointment == now and not page.is_out {
+      expect plan.left_over.any(left => Int(left.household) == number)
+      expect plan.visits.any(
+        visit => visit.interviewer == crew[1].id and visit.purpose == :appointment
+      )
+    }
+  }
+}
+
+fn Logbook.note(edit self, report: Report) {
+  edit page = @pages[Int(report.household)]
+  page.is_out = false
+  page.appointment = if report.outcome is :appointment(agreed) { agreed } else { none }
+  page.is_owed_a_visit = report.outcome is :appointment(_) | :needs_language(_)
+  match report.outcome {
+    :away(_) => page.misses.push(report.slot)
+    :needs_language(_) => page.needs_ateso = true
+    :appointment(_) => {}
+    :interviewed | :declined | :ineligible | :unable => page.ending = report.outcome
+  }
+}
+
+fn knock(edit rng: random.Rng, visit: Visit, day: Int) -> Report {
+  time = TimeOfDay.all[rng.below(4)]
+  outcome: Outcome = match rng.below(20) {
+    0 | 1 => :interviewed
+    2 => :declined
+    3 => if rng.below(2) == 0 { :ineligible } else { :unable }
+    4 | 5 => :appointment(on_day(day + 1 + rng.below(3), time))
+    6 => :needs_language("teo")
+    7..=11 => :away(Absence { whereabouts: Whereabouts.all[rng.below(3)], back: time })
+    else => :away(Absence { whereabouts: Whereabouts.all[rng.below(3)] })
+  }
+
+  Report { household: visit.household, interviewer: visit.interviewer, slot: visit.slot, outcome }
+}
+
+fn start_village(logbook: Logbook) -> Village {
+  batches = List.filled_by(batch_count, batch => List.filled_by(batch_size, at => DrawnHousehold {
+    number: HouseholdNumber(batch * batch_size + at),
+  }))
+
+  Village(
+    Sample { target: logbook.target, main: batches[0], reserves: batches[1..] },
+    logbook.protocol,
+  )
+}
+
+test "every village is finished, with all the rules kept on the way" (seed: u32) {
+  var rng = random.new(seed)
+  times_of_day = 2 + rng.below(3)
+  protocol = Protocol {
+    attempts: 2 + rng.below(5),
+    times_of_day,
+    days: 1 + rng.below(3),
+    working_times: TimeOfDay.all[..times_of_day + rng.below(5 - times_of_day)],
+  }
+
+  var logbook = Logbook {
+    protocol,
+    target: rng.below(8),
+    pages: List.filled(batch_size * batch_count, Page {}),
+  }
+
+  var village = start_village(logbook), unsent = List<Report>(), sent = List<Report>()
+  for day in 1..=365 {
+    for time in protocol.working_times {
+      now = on_day(day, time)
+      plan = village.assign(now, crew)
+      logbook.check_plan(plan, now)
+      for visit in plan.visits {
+        if rng.below(10) > 0 {
+          unsent.push(knock(edit rng, visit, day))
+        } else {
+          expect village.hand_back(visit)
+          logbook.pages[Int(visit.household)].is_out = false
+        }
+      }
+
+      rng.shuffle(edit unsent)
+      for report in unsent.split_off(rng.below(unsent.size + 1)) {
+        _ = village.record(report, now)
+        logbook.note(report)
+        sent.push(report)
+      }
+
+      if rng.choice(sent) is some(repeat) { _ = village.record(repeat, now) }
+      for number, page in logbook.pages {
+        expect (village.status(HouseholdNumber(number)) == :unreachable)
+          == logbook.is_unreachable(page)
+      }
+
+      expect (village.progress().verdict != :stay) == logbook.may_leave()
+      if logbook.may_leave() { return }
+    }
+  }
+
+  panic("the team is still there after a year")
+}
