@@ -21,14 +21,19 @@ pub type Village {
   // In their drawn order.
   households: Map<HouseholdNumber, Household>,
   reserve_batches: Size,
-  // The reserves from batch 1 to this one have been released. Nothing else says whether a household
-  // is in play, so part of a batch, or a batch out of turn, can't be.
+  // The reserves from batch 1 to this one have been released. Households have no flag of their own,
+  // so there's no way to release part of a batch, or a batch out of turn.
   released_batches: Size,
 }
   claim @released_batches <= @reserve_batches
   claim every _, household in @households { household.batch <= @reserve_batches }
-  // A batch that has been released is never taken back.
+  // The standard can't be lowered partway through.
+  claim every method { @protocol == old @protocol and @target == old @target }
+  // A batch that has been released is never taken back, and only `assign` releases one.
   claim every method { @released_batches >= old @released_batches }
+  claim every method except [assign, release_reserves] {
+    @released_batches == old @released_batches
+  }
   // No household is dropped or moved to another batch, and no refusal is forgotten.
   claim every method {
     every number, before in old @households {
@@ -86,7 +91,8 @@ BadReport is Shown {
 }
 
 // Records how a visit went, and returns the household's new status. Reports may come late, twice or
-// out of order, and needn't be for a visit that was assigned.
+// out of order, and needn't be for a visit that was assigned. One that ends the work at a
+// household, such as a refusal, calls off any visit to it that's open.
 export fn Village.record(edit self, report: Report, now: Slot) -> Status fails BadReport {
   // A refusal is never turned away, whatever else is wrong with its report.
   claim if report.outcome is :declined and (old @households).has(report.household) {
@@ -149,6 +155,10 @@ export fn Village.assign(edit self, slot: Slot, team: [Interviewer]) -> Plan fai
   claim if succeeds { dispatch.are_to_different_households(result.visits) }
   claim if succeeds {
     every visit in result.visits { @households[visit.household].open_visit == visit }
+  }
+
+  claim every batch in old @released_batches..@released_batches {
+    (old self).best_yield(batch) < @target
   }
 
   check_ids(team)
