@@ -13,3 +13,17 @@
 4. A team isn't told to leave while a released household is still open, or while the village is short of its target and has reserves left.
 5. Nobody is sent to a household whose language they don't speak, or before the appointment that it asked for.
 6. A household is given to one interviewer at a time, and isn't given out again until we know how that visit went.
+
+## Other rules
+- Only `away` counts as an attempt, and at most once in a slot. An appointment or a language barrier neither counts nor starts the count again.
+- If reports disagree, `declined` wins, then `interviewed`, `ineligible` and `unable`. None of those can be withdrawn. A late report can reopen an unreachable household.
+- A refusal is accepted even if it's misdated or its household is still in reserve. Any other report is turned away if it's dated after `now`, or its household hasn't been released.
+- An appointment is for a later slot than its visit, and at most `appointment_days` ahead (7 by default). For "come back in an hour", the interviewer keeps the visit and reports it afterward.
+- The appointment made last stands until the household is visited in that slot or later. A missed one is offered again at the same time of day, and after two days at any time.
+- An open visit ends with a report from its interviewer for its slot or a later one, or with anybody's report that ends the work there. A visit that was made early has to be handed back as well as reported.
+- Visits go out in this order: appointments, overdue appointments, language callbacks, revisits (those nearest their best time first), first visits. Ties go by drawn order.
+- A language reported at the door replaces those in the sample. Language codes are compared exactly.
+- A revisit isn't made before the time that neighbors gave, or at a time of day or on a date whose repeat would add to the attempts needed.
+- A revisit waits up to two days for a time of day that's at least 60% as promising as its best. The attempt that would close the household waits for the best, however long that takes.
+- Each village learns for itself, by time of day and by whereabouts (fields, market or unknown), from visits and from what neighbors say. It starts by guessing that later is better. It doesn't learn days of the week.
+- A released batch is worked to the end even if the target is met first, so a village can end with more interviews than its target.
