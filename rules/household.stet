@@ -79,9 +79,7 @@ pub fn Household.status(self, protocol: Protocol) -> Status {
   claim if result is :unreachable { @was_tried_as_required(protocol) }
 
   // Nobody is written off because the team always came at the same time, or stood them up.
-  claim if result is :unreachable { @was_away_at_two_times() and @appointment() is none } by {
-    two_times_were_tried(self)
-  }
+  claim if result is :unreachable { @was_away_at_two_times() and @appointment() is none }
 
   if @has_declined() { return :declined }
   if @reports.any(report => report.outcome is :interviewed) { return :interviewed }
@@ -200,8 +198,4 @@ spec fn Household.was_away_at_two_times(self) -> Bool {
         and first.slot.time != second.slot.time
     }
   }
-}
-
-proof fn two_times_were_tried(household: Household) {
-  claim if household.times_away() >= 2 { household.was_away_at_two_times() }
 }

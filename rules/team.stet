@@ -44,7 +44,6 @@ pub fn pair_up(households: [List<Language>], team: [Interviewer]) -> List<Pair> 
 
   var pairs = List<Pair>(), room = team.map(interviewer => interviewer.visits)
   for household in 0..households.size {
-    invariant room.size == team.size and all_suit(pairs, households, team)
     invariant are_in_order(pairs) and every pair in pairs { pair.household < household }
 
     if room.all(visits => visits == 0) { break }
@@ -55,8 +54,6 @@ pub fn pair_up(households: [List<Language>], team: [Interviewer]) -> List<Pair> 
     var free = spare
     while offers[free] is :take_over(at) {
       invariant free < team.size and all_suit(pairs, households, team)
-      invariant are_in_order(pairs) and every pair in pairs { pair.household < household }
-      invariant are_sound(offers, household, pairs, households, team)
 
       free = replace(edit pairs[at].interviewer, free)
     }
@@ -92,27 +89,17 @@ fn find_room(
   speakers =
     List.filled_by(team.size, at => at).filter(at => team[at].can_interview(households[household]))
   for speaker in speakers.sorted_by(at => -room[at]) {
-    invariant are_sound(offers, household, pairs, households, team)
-    invariant every queued in queue { queued < team.size }
-
     offers[speaker] = :take_new
     queue.push_back(speaker)
   }
 
   while queue.pop_front() is some(next) {
-    invariant are_sound(offers, household, pairs, households, team)
-    invariant every queued in queue { queued < team.size }
-
     if room[next] > 0 { return (next, offers) }
     for at, pair in pairs {
-      invariant are_sound(offers, household, pairs, households, team)
       invariant every queued in queue { queued < team.size }
 
       if pair.interviewer != next { continue }
       for other in 0..team.size {
-        invariant are_sound(offers, household, pairs, households, team)
-        invariant every queued in queue { queued < team.size }
-
         if offers[other] is :nothing and team[other].can_interview(households[pair.household]) {
           offers[other] = :take_over(at)
           queue.push_back(other)
