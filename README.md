@@ -65,7 +65,7 @@ These hold for every input, in calls that return. They rely on the standard libr
 - What `save` writes reads back as an equal village.
 
 ## What's only tested
-- Which appointment stands, which languages a household is taken to speak, and which report ends an open visit. The proofs above take these as given.
+- The order of slots, which appointment stands, which languages a household is taken to speak, and which report ends an open visit. The proofs above take these as given.
 - That due households do get visits and a village gets finished, that appointments come first, and that nobody gets more visits than they have room for.
 - That a household which needed another language is tried again before it's closed.
 - The learning and the timing of revisits. Their weights are judgment, and have been tried only on made-up villages.
