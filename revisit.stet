@@ -6,9 +6,9 @@ import ./rules/household { Household, Status }
 import ./rules/progress { Progress, Verdict }
 import ./rules/protocol { Protocol }
 import ./rules/report { HouseholdNumber, Report, Whereabouts }
-import ./rules/sample { DrawnTwice, Sample, is_in_batch }
+import ./rules/sample { DrawnTwice, Sample, is_as_drawn }
 import ./rules/slot { Slot, TimeOfDay }
-import ./rules/team { Interviewer, ListedTwice, check_ids }
+import ./rules/team { Interviewer, ListedTwice, check_ids, have_different_ids }
 import ./rules/visit { Plan, Visit }
 
 // A panic would cost the field program its village, so every index and sum has to be proved.
@@ -34,11 +34,13 @@ pub type Village {
   claim every method except [assign, release_reserves] {
     @released_batches == old @released_batches
   }
-  // No household is dropped or moved to another batch, and no refusal is forgotten.
+  // No household is dropped, moved to another batch or listed with other languages, and no refusal
+  // is forgotten.
   claim every method {
     every number, before in old @households {
       @households.get(number) is some(after)
         and after.batch == before.batch
+        and after.listed_languages == before.listed_languages
         and if before.has_declined() { after.has_declined() }
     }
   }
@@ -46,9 +48,9 @@ pub type Village {
 Village is Json { is_saved = true }
 
 export fn Village.new(sample: Sample, protocol: Protocol) -> Village fails DrawnTwice {
-  claim if succeeds { is_in_batch(result.households, sample.main, 0) }
+  claim if succeeds { is_as_drawn(result.households, sample.main, 0) }
   claim if succeeds {
-    every at, batch in sample.reserves { is_in_batch(result.households, batch, at + 1) }
+    every at, batch in sample.reserves { is_as_drawn(result.households, batch, at + 1) }
   }
 
   claim if succeeds {
@@ -143,6 +145,7 @@ fn Village.is_released(self, household: Household) -> Bool { household.batch <= 
 // given out isn't given out again until that visit is reported or handed back, so a second call for
 // the slot gives further visits.
 export fn Village.assign(edit self, slot: Slot, team: [Interviewer]) -> Plan fails ListedTwice {
+  claim succeeds == have_different_ids(team)
   claim if fails { identical(self, old self) }
   claim if succeeds {
     every visit in result.visits {

@@ -138,6 +138,9 @@ spec fn has_no_repeats(due: [Due]) -> Bool {
 
 spec fn keeps_records(before: Households, after: Households) -> Bool {
   every number, was in before {
-    after.get(number) is some(now) and now.batch == was.batch and now.reports == was.reports
+    after.get(number) is some(now)
+      and now.batch == was.batch
+      and now.listed_languages == was.listed_languages
+      and now.reports == was.reports
   }
 }

@@ -30,7 +30,7 @@ pub table Status.is_open(self) -> Bool {
 pub type Household {
   // The main sample is batch 0, and the reserves follow from 1, in their drawn order.
   pub readonly batch: Size,
-  listed_languages: List<Language>,
+  pub readonly listed_languages: List<Language>,
   pub readonly reports: List<Report>,
   pub readonly open_visit: Visit? = none,
 }
@@ -107,7 +107,18 @@ pub fn Household.last_visit(self) -> Slot? { @latest(_ => true)?.slot }
 
 // What an interviewer heard at the door replaces what the sample listed.
 pub fn Household.languages(self) -> List<Language> {
-  barrier = @latest(report => report.outcome is :needs_language(_)) else return @listed_languages
+  claim if not @reports.any(is_barrier) { result == @listed_languages }
+  claim if @reports.any(is_barrier) {
+    result is [language] and any report in @reports { report.outcome == :needs_language(language) }
+  }
+
+  claim every at, report in @reports {
+    if report.outcome is :needs_language(language) and @is_latest(at, is_barrier) {
+      result == [language]
+    }
+  }
+
+  barrier = @latest(is_barrier) else return @listed_languages
   :needs_language(language) = barrier.outcome else panic("only language barriers were searched")
   [language]
 }
@@ -161,7 +172,28 @@ pub fn Household.awaits_speaker(self) -> Bool {
 
 // Returns the wanted report from the latest slot. Within a slot, that's the last one recorded.
 fn Household.latest(self, is_wanted: fn(Report) -> Bool) -> Report? {
+  claim (result is none) == not @reports.any(is_wanted)
+  claim every at, report in @reports {
+    if @is_latest(at, is_wanted) { result == report }
+  }
+
+  claim if result is some(found) {
+    any at, report in @reports { report == found and @is_latest(at, is_wanted) }
+  }
+
   @reports.filter(is_wanted).reversed().max_by(report => report.slot.number())
+}
+
+fn is_barrier(report: Report) -> Bool { report.outcome is :needs_language(_) }
+
+// No other wanted report is from a later slot, or from the same slot and recorded later.
+spec fn Household.is_latest(self, at: Int, is_wanted: fn(Report) -> Bool) -> Bool {
+  0 <= at < @reports.size and is_wanted(@reports[at]) and every other, report in @reports {
+    if is_wanted(report) {
+      not @reports[at].slot.is_before(report.slot)
+        and (other <= at or report.slot.is_before(@reports[at].slot))
+    }
+  }
 }
 
 pub spec fn Household.may_be_visited(self, slot: Slot) -> Bool {

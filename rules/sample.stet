@@ -24,9 +24,9 @@ pub DrawnTwice is Shown {
 
 // Returns every household that was drawn, in its drawn order.
 pub fn Sample.households(self) -> Map<HouseholdNumber, Household> fails DrawnTwice {
-  claim if succeeds { is_in_batch(result, @main, 0) }
+  claim if succeeds { is_as_drawn(result, @main, 0) }
   claim if succeeds {
-    every at, batch in @reserves { is_in_batch(result, batch, at + 1) }
+    every at, batch in @reserves { is_as_drawn(result, batch, at + 1) }
   }
 
   claim if succeeds {
@@ -44,7 +44,7 @@ fn add_batch(
   drawn: [DrawnHousehold],
   batch: Size,
 ) {
-  claim if succeeds { is_in_batch(households, drawn, batch) }
+  claim if succeeds { is_as_drawn(households, drawn, batch) }
   claim every number, household in old households { households.get(number) == household }
   claim every number, household in households {
     (old households).has(number) or household.batch == batch
@@ -56,12 +56,17 @@ fn add_batch(
   }
 }
 
-pub spec fn is_in_batch(
+// Each one is in the batch, with the languages that the sample lists, and has had no visit.
+pub spec fn is_as_drawn(
   households: Map<HouseholdNumber, Household>,
   drawn: [DrawnHousehold],
   batch: Int,
 ) -> Bool {
   every one in drawn {
-    households.get(one.number) is some(household) and household.batch == batch
+    households.get(one.number) is some(household)
+      and household.batch == batch
+      and household.listed_languages == one.languages
+      and household.reports.is_empty()
+      and household.open_visit is none
   }
 }

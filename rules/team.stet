@@ -25,10 +25,18 @@ pub ListedTwice is Shown {
 
 // With a shared id, one person could be sent on a visit that needs the other's language.
 pub fn check_ids(team: [Interviewer]) fails ListedTwice {
+  claim succeeds == have_different_ids(team)
+
   for at, interviewer in team {
     if team[..at].any(earlier => earlier.id == interviewer.id) {
       fail ListedTwice { interviewer: interviewer.id }
     }
+  }
+}
+
+pub spec fn have_different_ids(team: [Interviewer]) -> Bool {
+  every j in 0..team.size {
+    every i in 0..j { team[i].id != team[j].id }
   }
 }
 

@@ -34,6 +34,9 @@ test "first visits are given out in their drawn order, as far as there's room" {
 test "an interviewer can't be listed twice" {
   var village = village_of([1])
   expect village.assign(start, crew + crew) fails ListedTwice { interviewer: InterviewerId(1) }
+
+  apart = crew + [interviewer(2, [], 1), interviewer(1, ["teo"], 1)]
+  expect village.assign(start, apart) fails ListedTwice { interviewer: InterviewerId(1) }
 }
 
 test "a household isn't given out again while a refusal could be on its way" {
