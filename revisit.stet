@@ -2,7 +2,7 @@
 // It has no clock and no files: the field program passes in the time, and keeps what's saved.
 import json { Json }
 import ./rules/dispatch
-import ./rules/household { Household, Status }
+import ./rules/household { Household, Status, accounts_for }
 import ./rules/progress { Progress, Verdict }
 import ./rules/protocol { Protocol }
 import ./rules/report { HouseholdNumber, Report, Whereabouts }
@@ -42,6 +42,12 @@ pub type Village {
         and after.batch == before.batch
         and after.listed_languages == before.listed_languages
         and if before.has_declined() { after.has_declined() }
+    }
+  }
+  // Only a report or a hand-back ends an open visit.
+  claim every method except [record, hand_back] {
+    every number, before in old @households {
+      before.open_visit is none or @households.get(number)?.open_visit == before.open_visit
     }
   }
 
@@ -102,6 +108,14 @@ export fn Village.record(edit self, report: Report, now: Slot) -> Status fails B
   }
 
   claim if fails { identical(self, old self) }
+  claim every other: HouseholdNumber {
+    other == report.household or @households.get(other) == (old @households).get(other)
+  }
+
+  claim if succeeds and (old @households)[report.household].open_visit is some(visit) {
+    @households[report.household].open_visit
+      == if accounts_for(report, visit) { none } else { visit }
+  }
 
   if @fault_in(report, now) is some(fault) { fail fault }
   @households[report.household].record(report)
@@ -160,6 +174,13 @@ export fn Village.assign(edit self, slot: Slot, team: [Interviewer]) -> Plan fai
     every visit in result.visits { @households[visit.household].open_visit == visit }
   }
 
+  // Nobody is left waiting for a visit that the team wasn't told about.
+  claim if succeeds {
+    every number, before in old @households {
+      @households[number] == before or any visit in result.visits { visit.household == number }
+    }
+  }
+
   claim every batch in old @released_batches..@released_batches {
     (old self).best_yield(batch) < @target
   }
@@ -175,6 +196,15 @@ export fn Village.assign(edit self, slot: Slot, team: [Interviewer]) -> Plan fai
 // Takes back a visit that wasn't made, which doesn't count as an attempt. Returns false if that
 // visit isn't open.
 export fn Village.hand_back(edit self, visit: Visit) -> Bool {
+  // Only the very visit that's open will do, so nobody can take back another interviewer's.
+  claim result == ((old @households).get(visit.household)?.open_visit == visit)
+  claim every number, before in old @households {
+    @households.get(number) is some(after)
+      and after.reports == before.reports
+      and after.open_visit
+        == if result and number == visit.household { none } else { before.open_visit }
+  }
+
   edit household = @households.get(visit.household) else return false
   household.hand_back(visit)
 }

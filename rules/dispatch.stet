@@ -101,9 +101,11 @@ pub fn give_out(edit households: Households, visits: [Visit]) {
   }
 
   claim keeps_records(old households, households)
+  claim changes_only(old households, households, visits)
 
   for at, visit in visits {
     invariant keeps_records(old households, households)
+    invariant changes_only(old households, households, visits)
     invariant every done in visits[..at] {
       households.get(done.household) is some(household) and household.open_visit == done
     }
@@ -142,5 +144,11 @@ spec fn keeps_records(before: Households, after: Households) -> Bool {
       and now.batch == was.batch
       and now.listed_languages == was.listed_languages
       and now.reports == was.reports
+  }
+}
+
+spec fn changes_only(before: Households, after: Households, visits: [Visit]) -> Bool {
+  every number, was in before {
+    after.get(number) == was or any visit in visits { visit.household == number }
   }
 }

@@ -35,6 +35,10 @@ pub type Household {
   pub readonly open_visit: Visit? = none,
 }
   claim @open_visit is none or every report in @reports { report.outcome is not :declined }
+  // A visit isn't left open once we know how it went.
+  claim if @open_visit is some(visit) {
+    every report in @reports { not accounts_for(report, visit) }
+  }
 
 pub Household is Json
 
@@ -44,7 +48,12 @@ pub fn Household.new(batch: Size, languages: [Language]) -> Household {
 
 pub fn Household.record(edit self, report: Report) {
   claim @reports.has(report)
-  claim @reports == old @reports or @reports == old @reports + [report]
+  claim @reports == if (old @reports).has(report) { old @reports } else { old @reports + [report] }
+  claim @open_visit
+    == if old @open_visit is some(visit) and not accounts_for(report, visit) { visit } else { none }
+
+  // A phone that sends its old reports again doesn't free a household that's being visited.
+  claim if (old @reports).has(report) { self == old self }
 
   @reports.push_unique(report)
   if @open_visit is some(visit) and settles(report, visit) { @open_visit = none }
@@ -196,8 +205,20 @@ spec fn Household.is_latest(self, at: Int, is_wanted: fn(Report) -> Bool) -> Boo
   }
 }
 
+// The report is its interviewer's own, from the visit's slot or a later one, or it ends the work.
+pub spec fn accounts_for(report: Report, visit: Visit) -> Bool {
+  match report.outcome {
+    :interviewed | :declined | :ineligible | :unable => true
+    :away(_) | :appointment(_) | :needs_language(_) =>
+      report.interviewer == visit.interviewer and report.slot.number() >= visit.slot.number()
+  }
+}
+
 pub spec fn Household.may_be_visited(self, slot: Slot) -> Bool {
-  (every report in @reports { report.outcome is not :declined | :interviewed })
+  (every report in @reports {
+    report.outcome is not :declined | :interviewed | :ineligible | :unable
+      and report.slot.is_before(slot)
+  })
     and @open_visit is none
     and if @appointment() is some(agreed) { not slot.is_before(agreed) }
 }

@@ -1,0 +1,71 @@
+import /revisit { Village }
+import /rules/protocol { Protocol }
+import /rules/report { HouseholdNumber, InterviewerId, Outcome, Report }
+import /rules/sample { Sample }
+import /rules/visit { Visit }
+import ./helpers { away, drawn, interviewer, on_day, visited }
+
+const home = HouseholdNumber(1)
+const sent = on_day(2, :midday)
+const now = on_day(3, :evening)
+
+// Interviewer 1 is out on the visit.
+fn village_with_visit() -> (Village, Visit) {
+  var village = Village(Sample { target: 1, main: drawn([1]) }, Protocol {})
+  visit = village.assign(sent, [interviewer(1, [], 1)]).visits[0]
+  (village, visit)
+}
+
+test "one interviewer's old visit doesn't take back another's in the same slot" {
+  var (village, first) = village_with_visit()
+  expect village.hand_back(first)
+  second = village.assign(sent, [interviewer(2, [], 1)]).visits[0]
+
+  expect not village.hand_back(first)
+  expect village.status(home) == :assigned(second)
+  expect village.assign(sent, [interviewer(3, [], 1)]).visits == []
+}
+
+test "a visit that differs from the open one in any way isn't taken back" {
+  var (village, visit) = village_with_visit()
+  other = each(
+    Visit { ..visit, household: HouseholdNumber(2) },
+    Visit { ..visit, slot: now },
+    Visit { ..visit, purpose: :revisit },
+  )
+  expect not village.hand_back(other)
+  expect village.status(home) == :assigned(visit)
+}
+
+test "a visit that was made late ends with its report" {
+  var (village, visit) = village_with_visit()
+  made = each(on_day(2, :afternoon), on_day(3, :morning))
+  expect village.record(visited(1, made, each(away, :needs_language("teo"))), now) == :waiting
+  expect not village.hand_back(visit)
+}
+
+test "a visit that was made early has to be handed back as well as reported" {
+  var (village, visit) = village_with_visit()
+  made = each(on_day(2, :morning), on_day(1, :evening))
+  expect village.record(visited(1, made, away), now) == :assigned(visit)
+  expect village.progress().verdict == :stay
+  expect village.hand_back(visit)
+  expect village.status(home) == :waiting
+}
+
+test "somebody else's report ends a visit only if it ends the work there" {
+  var (village, visit) = village_with_visit()
+  other = Report {
+    ..visited(1, each(on_day(1, :morning), sent, now), away),
+    interviewer: InterviewerId(2),
+  }
+
+  for outcome in [away, :needs_language("teo"), :appointment(on_day(4, :morning))] {
+    expect village.record(Report { ..other, outcome }, now) == :assigned(visit)
+  }
+
+  ending = each(Outcome.interviewed, :declined, :ineligible, :unable)
+  _ = village.record(Report { ..other, outcome: ending }, now)
+  expect not village.hand_back(visit)
+  expect village.progress().open == 0
+}
