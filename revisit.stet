@@ -141,6 +141,11 @@ fn Village.fault_in(self, report: Report, now: Slot) -> BadReport? {
 // Returns none if the household isn't in the sample.
 export fn Village.status(self, household: HouseholdNumber) -> Status? {
   claim if result is some(:unreachable) { @households[household].was_tried_as_required(@protocol) }
+  claim (result is none) == not @households.has(household)
+  claim if @households.get(household) is some(found) {
+    is_held_back = found.batch > @released_batches and not found.has_declined()
+    result == if is_held_back { Status.in_reserve } else { found.status(@protocol) }
+  }
 
   @status_of(try @households.get(household))
 }
@@ -255,8 +260,18 @@ export fn Village.progress(self) -> Progress {
     household => household.batch <= @released_batches
       and household.status(@protocol) is :interviewed
   )
+  claim result.open == @households.values().count(
+    household => household.batch <= @released_batches
+      and household.status(@protocol) is :waiting | :booked(_) | :assigned(_)
+  )
   claim (result.verdict is :leave) == (result.open == 0 and result.interviewed >= @target)
   claim if result.verdict is :leave_short(_) { @released_batches == @reserve_batches }
+  claim if result.verdict is :leave_short(missing) {
+    missing == @target - result.interviewed and missing > 0
+  }
+
+  // Nor is a team kept in a village where there's nothing left to do.
+  claim if result.verdict is :stay { result.open > 0 or @released_batches < @reserve_batches }
 
   open = @count_released(status => status.is_open())
   interviewed = @count_released(status => status is :interviewed)

@@ -85,7 +85,25 @@ pub fn Household.status(self, protocol: Protocol) -> Status {
   claim (result is :interviewed)
     == (result is not :declined and any report in @reports { report.outcome is :interviewed })
 
-  claim if result is :unreachable { @was_tried_as_required(protocol) }
+  claim (result is :ineligible)
+    == (result is not :declined | :interviewed
+      and any report in @reports { report.outcome is :ineligible })
+
+  claim (result is :unable)
+    == (result is not :declined | :interviewed | :ineligible
+      and any report in @reports { report.outcome is :unable })
+
+  claim result is not :in_reserve
+  claim if @open_visit is some(visit) { result == :assigned(visit) }
+  claim if result is :assigned(visit) { @open_visit == visit }
+  claim if result is :booked(agreed) { @appointment() == agreed }
+  claim if result is :waiting {
+    @appointment() is none and (@is_owed_a_speaker() or not @was_tried_as_required(protocol))
+  }
+
+  claim if result is :unreachable {
+    @was_tried_as_required(protocol) and not @is_owed_a_speaker()
+  }
 
   // Nobody is written off because the team always came at the same time, or stood them up.
   claim if result is :unreachable { @was_away_at_two_times() and @appointment() is none }
@@ -164,7 +182,15 @@ pub fn Household.misses(self) -> List<Slot> {
 // Returns the latest appointment that the household made, unless it has been visited in that slot
 // or since. So an appointment that the team missed still stands.
 pub fn Household.appointment(self) -> Slot? {
-  booking = try @latest(report => report.outcome is :appointment(_))
+  claim if not @reports.any(is_booking) { result is none }
+  claim every at, booking in @reports {
+    if booking.outcome is :appointment(agreed) and @is_latest(at, is_booking) {
+      result
+        == if any report in @reports { not report.slot.is_before(agreed) } { none } else { agreed }
+    }
+  }
+
+  booking = try @latest(is_booking)
   :appointment(slot) = booking.outcome else panic("only appointments were searched")
   if @reports.all(report => report.slot.is_before(slot)) { slot } else { none }
 }
@@ -194,6 +220,8 @@ fn Household.latest(self, is_wanted: fn(Report) -> Bool) -> Report? {
 }
 
 fn is_barrier(report: Report) -> Bool { report.outcome is :needs_language(_) }
+
+fn is_booking(report: Report) -> Bool { report.outcome is :appointment(_) }
 
 // No other wanted report is from a later slot, or from the same slot and recorded later.
 spec fn Household.is_latest(self, at: Int, is_wanted: fn(Report) -> Bool) -> Bool {
@@ -227,6 +255,15 @@ pub spec fn Household.was_tried_as_required(self, protocol: Protocol) -> Bool {
   @slots_away() >= protocol.attempts
     and @times_away() >= protocol.times_of_day
     and @days_away() >= protocol.days
+}
+
+// The household hasn't been found away since some visit at which it needed another language.
+pub spec fn Household.is_owed_a_speaker(self) -> Bool {
+  any barrier in @reports {
+    barrier.outcome is :needs_language(_) and every report in @reports {
+      report.outcome is not :away(_) or report.slot.number() <= barrier.slot.number()
+    }
+  }
 }
 
 spec fn Household.slots_away(self) -> Int {

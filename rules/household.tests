@@ -34,6 +34,23 @@ test "an empty dwelling or an impossible interview closes a household at once" {
   expect status_after([visited(1, on_day(1, :morning), :unable)]) == :unable
 }
 
+test "if reports disagree, declined wins, then interviewed, ineligible and unable" {
+  ranked: List<(Outcome, Status)> = [
+    (:declined, :declined),
+    (:interviewed, :interviewed),
+    (:ineligible, :ineligible),
+    (:unable, :unable),
+  ]
+  loser = each(1..4)
+  (outcome, status) = ranked[each(0..loser)]
+  reports = [
+    visited(1, on_day(2, :morning), outcome),
+    visited(1, on_day(each(1, 2, 3), :morning), ranked[loser].0),
+  ]
+  expect status_after(reports) == status
+  expect status_after(reports.reversed()) == status
+}
+
 test "an appointment keeps a household open until the team comes, on time or late" {
   agreed = on_day(4, :midday)
   reports = required_misses(1) + [visited(1, on_day(1, :evening), :appointment(agreed))]
@@ -61,4 +78,9 @@ test "a household that needed another language is tried again before it's closed
   reports = required_misses(1) + [visited(1, on_day(2, :evening), :needs_language("teo"))]
   expect status_after(reports) == :waiting
   expect status_after(reports + [visited(1, on_day(3, :morning), away)]) == :unreachable
+}
+
+test "a miss in the slot of a language barrier isn't the visit that was owed" {
+  barrier = visited(1, on_day(3, :morning), :needs_language("teo"))
+  expect status_after(required_misses(1) + [barrier, visited(1, barrier.slot, away)]) == :waiting
 }
