@@ -29,6 +29,7 @@ pub type Village {
   claim every _, household in @households { household.batch <= @reserve_batches }
   // The standard can't be lowered partway through.
   claim every method { @protocol == old @protocol and @target == old @target }
+  claim every method { @reserve_batches == old @reserve_batches }
   // A batch that has been released is never taken back, and only `assign` releases one.
   claim every method { @released_batches >= old @released_batches }
   claim every method except [assign, release_reserves] {
@@ -44,6 +45,11 @@ pub type Village {
         and if before.has_declined() { after.has_declined() }
     }
   }
+  // Nothing but a report counts as an attempt, and nobody joins the sample.
+  claim every method except [record] {
+    every number, before in old @households { @households.get(number)?.reports == before.reports }
+  }
+  claim every method { @households.keys() == (old @households).keys() }
   // Only a report or a hand-back ends an open visit.
   claim every method except [record, hand_back] {
     every number, before in old @households {
@@ -107,6 +113,19 @@ export fn Village.record(edit self, report: Report, now: Slot) -> Status fails B
     succeeds and result is :declined and @households[report.household].has_declined()
   }
 
+  // Every report that makes sense is kept as it was sent, and no other is.
+  claim succeeds
+    == ((old @households).get(report.household) is some(household)
+      and (report.outcome is :declined
+        or (household.batch <= @released_batches and is_well_dated(report, now, @protocol))))
+
+  claim if succeeds {
+    before = (old @households)[report.household].reports
+    @households[report.household].reports
+      == if before.has(report) { before } else { before + [report] }
+  }
+
+  claim if succeeds { @status(report.household) == result }
   claim if fails { identical(self, old self) }
   claim every other: HouseholdNumber {
     other == report.household or @households.get(other) == (old @households).get(other)
@@ -120,6 +139,14 @@ export fn Village.record(edit self, report: Report, now: Slot) -> Status fails B
   if @fault_in(report, now) is some(fault) { fail fault }
   @households[report.household].record(report)
   @status_of(@households[report.household])
+}
+
+spec fn is_well_dated(report: Report, now: Slot, protocol: Protocol) -> Bool {
+  report.slot.number() <= now.number()
+    and if report.outcome is :appointment(agreed) {
+      report.slot.number() < agreed.number()
+        and agreed.date.day_number() <= report.slot.date.day_number() + protocol.appointment_days
+    }
 }
 
 fn Village.fault_in(self, report: Report, now: Slot) -> BadReport? {
@@ -188,6 +215,16 @@ export fn Village.assign(edit self, slot: Slot, team: [Interviewer]) -> Plan fai
 
   claim every batch in old @released_batches..@released_batches {
     (old self).best_yield(batch) < @target
+  }
+
+  claim if succeeds {
+    @released_batches == @reserve_batches or (old self).best_yield(@released_batches) >= @target
+  }
+
+  claim if succeeds {
+    every number, household in old @households {
+      result.released.has(number) == (old @released_batches < household.batch <= @released_batches)
+    }
   }
 
   check_ids(team)

@@ -100,6 +100,7 @@ pub fn give_out(edit households: Households, visits: [Visit]) {
     households.get(visit.household) is some(household) and household.open_visit == visit
   }
 
+  claim households.keys() == (old households).keys()
   claim keeps_records(old households, households)
   claim changes_only(old households, households, visits)
 

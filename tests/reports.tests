@@ -34,6 +34,11 @@ test "an interview outside the released sample doesn't count" {
   expect village.record(visited(4, now, :interviewed), now) fails :not_in_sample
 }
 
+test "a refusal from outside the sample is turned away" {
+  var village = small_village()
+  expect village.record(visited(4, now, :declined), now) fails :not_in_sample
+}
+
 test "a visit can't be in the future" {
   var village = small_village()
   expect village.record(visited(1, on_day(1, :afternoon), away), now) fails :visit_in_future
@@ -54,4 +59,16 @@ test "an appointment is after its visit, and at most a week ahead" {
 
   last = on_day(8, :evening)
   expect village.record(visited(1, now, :appointment(last)), now) == :booked(last)
+}
+
+test "the protocol sets how far ahead an appointment may be, counted from its visit" {
+  var village = Village(Sample { target: 1, main: drawn([1]) }, Protocol { appointment_days: 0 })
+  tomorrow = on_day(2, :morning)
+  expect village.record(
+    visited(1, now, :appointment(tomorrow)),
+    tomorrow,
+  ) fails :appointment_too_far_ahead(0)
+
+  tonight = on_day(1, :evening)
+  expect village.record(visited(1, now, :appointment(tonight)), tomorrow) == :booked(tonight)
 }
