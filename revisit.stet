@@ -9,6 +9,7 @@ import ./rules/report { HouseholdNumber, Report, Whereabouts }
 import ./rules/sample { DrawnTwice, Sample, is_as_drawn }
 import ./rules/slot { Slot, TimeOfDay }
 import ./rules/team { Interviewer, ListedTwice, check_ids, have_different_ids }
+import ./rules/timing { is_owed_this_slot }
 import ./rules/visit { Plan, Visit }
 
 // A panic would cost the field program its village, so every index and sum has to be proved.
@@ -202,8 +203,18 @@ export fn Village.assign(edit self, slot: Slot, team: [Interviewer]) -> Plan fai
   }
 
   claim if succeeds { dispatch.are_to_different_households(result.visits) }
+  claim if succeeds { dispatch.are_by_urgency(result.visits) }
   claim if succeeds {
     every visit in result.visits { @households[visit.household].open_visit == visit }
+  }
+
+  // A household that's owed a visit now either gets one, or the plan says why not.
+  claim if succeeds {
+    every number, household in old @households {
+      if household.batch <= @released_batches and is_owed_this_slot(household, slot, @protocol) {
+        dispatch.is_listed(number, result.visits, result.left_over)
+      }
+    }
   }
 
   // Nobody is left waiting for a visit that the team wasn't told about.

@@ -20,13 +20,20 @@ pub fn choose_visits(
   team: [Interviewer],
 ) -> (List<Visit>, List<LeftOver>) {
   claim are_to_different_households(result.0)
+  claim are_by_urgency(result.0)
+  claim every number, household in households {
+    if household.batch <= released_batches and timing.is_owed_this_slot(household, slot, protocol) {
+      is_listed(number, result.0, result.1)
+    }
+  }
+
   claim every visit in result.0 {
     households.get(visit.household) is some(household)
       and household.batch <= released_batches
       and is_proper(visit, household, slot, team)
   }
 
-  due = find_due(households, released_batches, protocol, slot)
+  due = by_urgency(find_due(households, released_batches, protocol, slot))
   languages = due.map(one => households[one.household].languages())
   pairs = pair_up(languages, team)
   visits = pairs.map(pair => {
@@ -42,16 +49,28 @@ pub fn choose_visits(
   paired = Set.of(pairs.map(pair => pair.household))
   var left_over = List<LeftOver>()
   for at, one in due {
+    invariant every i in 0..at {
+      paired.has(i) or any left in left_over { left.household == due[i].household }
+    }
+
     if paired.has(at) { continue }
     has_speaker = team.any(interviewer => interviewer.can_interview(languages[at]))
     obstacle: Obstacle = if has_speaker { :no_room } else { :no_speaker }
     left_over.push(LeftOver { household: one.household, purpose: one.purpose, obstacle })
   }
 
+  prove every i in 0..due.size {
+    if paired.has(i) {
+      any pair in pairs { pair.household == i }
+    }
+  }
+
+  prove every k in 0..pairs.size { visits[k].household == due[pairs[k].household].household }
+  prove every one in due { is_listed(one.household, visits, left_over) }
   (visits, left_over)
 }
 
-// The most urgent come first, and ties keep their drawn order.
+// Returns the households that are due a visit, in their drawn order.
 fn find_due(
   households: Households,
   released_batches: Size,
@@ -59,6 +78,12 @@ fn find_due(
   slot: Slot,
 ) -> List<Due> {
   claim has_no_repeats(result)
+  claim every number, household in households {
+    if household.batch <= released_batches and timing.is_owed_this_slot(household, slot, protocol) {
+      any one in result { one.household == number }
+    }
+  }
+
   claim every one in result {
     households.get(one.household) is some(household)
       and household.batch <= released_batches
@@ -81,7 +106,18 @@ fn find_due(
     due.push(Due { household: number, purpose, timeliness })
   }
 
-  due.sorted_by(one => (Int(one.purpose), -one.timeliness))
+  due
+}
+
+// The most urgent come first, then the most timely, and ties keep their order.
+fn by_urgency(take due: List<Due>) -> List<Due> {
+  claim is_permutation(result, old due)
+  claim every j in 0..result.size {
+    every i in 0..j { turn(result[i].purpose) <= turn(result[j].purpose) }
+  }
+
+  // With two stable sorts, the order of purposes doesn't depend on any float.
+  due.sorted_by(one => -one.timeliness).sorted_by(one => Int(one.purpose))
 }
 
 pub fn rhythm_of(households: Households) -> Rhythm {
@@ -130,6 +166,29 @@ pub spec fn is_proper(visit: Visit, household: Household, slot: Slot, team: [Int
 pub spec fn are_to_different_households(visits: [Visit]) -> Bool {
   every j in 0..visits.size {
     every i in 0..j { visits[i].household != visits[j].household }
+  }
+}
+
+pub spec fn is_listed(number: HouseholdNumber, visits: [Visit], left_over: [LeftOver]) -> Bool {
+  (any visit in visits { visit.household == number })
+    or any left in left_over { left.household == number }
+}
+
+pub spec fn are_by_urgency(visits: [Visit]) -> Bool {
+  every j in 0..visits.size {
+    every i in 0..j { turn(visits[i].purpose) <= turn(visits[j].purpose) }
+  }
+}
+
+// The code sorts by the order of Purpose's cases. This is written out, so that moving one is
+// caught.
+spec fn turn(purpose: Purpose) -> Int {
+  match purpose {
+    :appointment => 1
+    :overdue_appointment => 2
+    :language_callback => 3
+    :revisit => 4
+    :first_visit => 5
   }
 }
 

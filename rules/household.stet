@@ -160,7 +160,18 @@ pub fn Household.whereabouts(self) -> Whereabouts? {
 // Returns when the household was last said to be coming home. A time of day that had already passed
 // means the next day.
 pub fn Household.expected_back(self) -> Slot? {
-  told = try @latest(report => report.outcome is :away(absence) and absence.back is not none)
+  claim if not @reports.any(tells_return) { result is none }
+  claim every at, told in @reports {
+    if told.outcome is :away(absence) and @is_latest(at, tells_return) {
+      match result {
+        some(back) => back.time == absence.back and 0 <= back.number() - told.slot.number() < 4
+        // The calendar has no next day.
+        none => told.slot.date.plus_days(1) is none
+      }
+    }
+  }
+
+  told = try @latest(tells_return)
   :away(Absence { back: some(time), .. }) =
     told.outcome else panic("only absences with a time were searched")
   date = if Int(time) < Int(told.slot.time) {
@@ -222,6 +233,10 @@ fn Household.latest(self, is_wanted: fn(Report) -> Bool) -> Report? {
 fn is_barrier(report: Report) -> Bool { report.outcome is :needs_language(_) }
 
 fn is_booking(report: Report) -> Bool { report.outcome is :appointment(_) }
+
+fn tells_return(report: Report) -> Bool {
+  report.outcome is :away(absence) and absence.back is not none
+}
 
 // No other wanted report is from a later slot, or from the same slot and recorded later.
 spec fn Household.is_latest(self, at: Int, is_wanted: fn(Report) -> Bool) -> Bool {

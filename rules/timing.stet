@@ -21,6 +21,20 @@ pub fn purpose_of_visit(
 ) -> Purpose? {
   claim if result is not none { household.may_be_visited(slot) }
   claim if household.status(protocol) == :booked(slot) { result == :appointment }
+  claim if household.status(protocol) is :waiting and household.reports.is_empty() {
+    result == :first_visit
+  }
+
+  claim if is_owed_this_slot(household, slot, protocol) { result is not none }
+  claim match result {
+    some(:appointment) => household.appointment() == slot
+    some(:overdue_appointment) => household.appointment() is some(agreed) and agreed.is_before(slot)
+    some(:language_callback) => household.is_owed_a_speaker()
+    some(:revisit) => not household.is_owed_a_speaker()
+      and if household.expected_back() is some(back) { not slot.is_before(back) }
+    some(:first_visit) => household.reports.is_empty()
+    none => true
+  }
 
   status = household.status(protocol)
   if status is :booked(agreed) { return purpose_of_booking(agreed, slot) }
@@ -74,5 +88,15 @@ fn purpose_of_booking(agreed: Slot, slot: Slot) -> Purpose? {
     :overdue_appointment
   } else {
     none
+  }
+}
+
+// These visits never wait for a better time: an appointment, a first visit and a language callback.
+pub spec fn is_owed_this_slot(household: Household, slot: Slot, protocol: Protocol) -> Bool {
+  match household.status(protocol) {
+    :booked(agreed) => agreed == slot
+    :waiting => (household.reports.is_empty() or household.is_owed_a_speaker())
+      and every report in household.reports { report.slot.is_before(slot) }
+    else => false
   }
 }

@@ -74,6 +74,27 @@ test "a household is left alone until its appointment, which then comes first" {
   expect due(village, agreed) == [(2, :appointment), (1, :first_visit)]
 }
 
+test "visits go out by urgency, whatever the drawn order, and the least urgent are left over" {
+  var village = village_of([1, 2, 3, 4, 5])
+  now = on_day(2, :evening)
+  report(edit village, 2, start, away)
+  report(edit village, 3, start, :needs_language("lug"))
+  report(edit village, 4, start, :appointment(on_day(1, :evening)))
+  report(edit village, 5, start, :appointment(now))
+  order: List<(Int, Purpose)> = [
+    (5, :appointment),
+    (4, :overdue_appointment),
+    (3, :language_callback),
+    (2, :revisit),
+    (1, :first_visit),
+  ]
+
+  room = each(0..=5)
+  plan = village.assign(now, [interviewer(1, ["lug"], room)])
+  expect plan.visits.map(visit => (Int(visit.household), visit.purpose)) == order[..room]
+  expect plan.left_over.map(left => (Int(left.household), left.purpose)) == order[room..]
+}
+
 test "an overdue appointment waits for its time of day, but only for two days" {
   var village = village_of([1])
   report(edit village, 1, start, :appointment(on_day(1, :evening)))

@@ -38,6 +38,24 @@ test "back in the morning, said in the afternoon, means tomorrow" {
   expect due(village, on_day(2, :morning)) == [1]
 }
 
+test "the time that neighbors gave last stands, even if its report came first" {
+  var village = village_of(1, Protocol { attempts: 6 })
+  told: List<(Slot, Outcome)> = [
+    (start, out_at(:fields, :midday)),
+    (on_day(2, :morning), out_at(:fields, :evening)),
+  ]
+  for (slot, outcome) in each(told, told.reversed()) { report(edit village, [1], slot, outcome) }
+  expect due(village, on_day(2, each(:midday, :afternoon))) == []
+  expect due(village, on_day(2, :evening)) == [1]
+}
+
+test "neighbors can bring the time forward" {
+  var village = village_of(1)
+  report(edit village, [1], start, out_at(:fields, :evening))
+  report(edit village, [1], on_day(1, :midday), out_at(:fields, :afternoon))
+  expect due(village, on_day(1, :afternoon)) == [1]
+}
+
 test "what's said about some farmers times the visits to the others, and not to traders" {
   var village = village_of(5)
   report(edit village, [1, 2, 3], start, out_at(:fields, :evening))
