@@ -367,7 +367,17 @@ Unreadable is Shown {
   fn text(self) -> Text { "the saved village can't be read: {@reason}" }
 }
 
-// Reads what `save` returned.
+// Some editors put this at the start of a file.
+const byte_order_mark = "\u{feff}"
+
+// Reads what `save` returned, and refuses a text that has been damaged since.
 export fn Village.load(saved: Str) -> Village fails Unreadable {
-  json.decode<Village>(saved) catch error { fail Unreadable { reason: "{error}" } }
+  village = json.decode<Village>(saved) catch error { fail Unreadable { reason: "{error}" } }
+
+  // The reader gives a missing field its default, which could lower the protocol's standard.
+  if not json.equals(saved.trim_prefix(byte_order_mark), village.save()) {
+    fail Unreadable { reason: "part of it is missing or has been changed" }
+  }
+
+  village
 }

@@ -1,13 +1,23 @@
+import json
 import /revisit { Unreadable, Village }
 import /rules/protocol { Protocol }
 import /rules/report { Absence, HouseholdNumber }
 import /rules/sample { Sample }
 import ./helpers { drawn, interviewer, on_day, visited }
 
+// No part of it is the default.
+const strict = Protocol {
+  attempts: 6,
+  times_of_day: 2,
+  days: 3,
+  working_times: [:morning, :midday, :evening],
+  appointment_days: 5,
+}
+
 // It has a refusal, an absence, an appointment, a released batch and an open visit.
-fn busy_village() -> Village {
+fn busy_village(protocol: Protocol = Protocol {}) -> Village {
   sample = Sample { target: 3, main: drawn([3, 1, 2]), reserves: [drawn([9, 8]), drawn([7])] }
-  var village = Village(sample, Protocol {})
+  var village = Village(sample, protocol)
   now = on_day(1, :morning)
   _ = village.record(visited(1, now, :declined), now)
   _ = village.record(visited(2, now, :away(Absence { whereabouts: :fields, back: :evening })), now)
@@ -48,4 +58,33 @@ test "a save with an open visit to a household that declined is refused" {
   damaged =
     village.save().replace(`{"away":{"whereabouts":"fields","back":"evening"}}`, `"declined"`)
   expect Village.load(damaged) fails Unreadable { .. }
+}
+
+test "a save that has lost part of its protocol isn't read with the default" {
+  saved = busy_village(strict).save()
+  lost = each(
+    `"attempts":6,`,
+    `"times_of_day":2,`,
+    `"days":3,`,
+    `"working_times":["morning","midday","evening"],`,
+    `,"appointment_days":5`,
+  )
+  expect Village.load(saved.replace(lost, "")) fails Unreadable { .. }
+}
+
+test "a save whose field has a damaged name isn't read as if it had none" {
+  name = each(`"attempts"`, `"open_visit"`, `"back"`, `"whereabouts"`)
+  expect Village.load(busy_village(strict).save().replace(name, `"other"`)) fails Unreadable { .. }
+}
+
+test "a save may be laid out differently, as an editor or a database would" {
+  saved = busy_village(strict).save()
+  reordered = saved.replace(
+    `"reserve_batches":2,"released_batches":1`,
+    `"released_batches":1,"reserve_batches":2`,
+  )
+  expect reordered != saved
+  expect Village.load(each(reordered, json.pretty(saved), saved + "\r\n", "\u{feff}" + saved))
+      .save()
+    == saved
 }
