@@ -5,6 +5,7 @@
 - **When are reserves needed?** Here, only once the target can't be met even if every open household answers. That never releases a batch on a guess, but a team may stay longer than if batches were released on a forecast.
 - **What if a household declines after its interview?** That's taken as withdrawing consent, so the interview stops counting toward the target.
 - **What if nobody can be found who speaks a household's language?** It stays open and keeps the team in the village, until the field program reports it as `unable`. That's counted apart from `unreachable`. Who may report it is left to the field program.
+- **Should saves from before the checksum still load?** They do, so that no village in the field is lost. In one of those, a lost open visit, report or household can't be noticed, since what's left is a valid save. It gets a checksum when it's next saved. Once none is left in the field, `load` could refuse that form.
 
 ## Rules that must always hold
 1. A household that declines is never visited again.
@@ -27,3 +28,4 @@
 - A revisit waits up to two days for a time of day that's at least 60% as promising as its best. The attempt that would close the household waits for the best, however long that takes.
 - Each village learns for itself, by time of day and by whereabouts (fields, market or unknown), from visits and from what neighbors say. It starts by guessing that later is better. It doesn't learn days of the week.
 - A released batch is worked to the end even if the target is met first, so a village can end with more interviews than its target.
+- A save that's damaged is refused, and never repaired. Its spacing and the order of its members may change, but nothing else, so it can't be edited by hand.

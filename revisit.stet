@@ -1,6 +1,7 @@
 // Tells a survey team which sampled households to visit and when, and when it can leave a village.
 // It has no clock and no files: the field program passes in the time, and keeps what's saved.
 import json { Json }
+import ./rules/checksum
 import ./rules/dispatch
 import ./rules/household { Household, Status, accounts_for }
 import ./rules/progress { Progress, Verdict }
@@ -353,12 +354,12 @@ export fn Village.chance_at_home(self, whereabouts: Whereabouts, time: TimeOfDay
   dispatch.rhythm_of(@households).chance(whereabouts, time)
 }
 
-// Returns the whole village as JSON. Store it after each change, and before interviewers are shown
-// their visits, since an older copy doesn't know who has declined since.
+// Returns the whole village as JSON, with a checksum. Store it after each change, and before
+// interviewers are shown their visits, since an older copy doesn't know who has declined since.
 export fn Village.save(self) -> Text {
-  claim json.try_decode<Village>(result) == self
+  claim checksum.remove(result) is some(object) and json.spells(object, self)
 
-  json.encode(self)
+  checksum.add(json.encode(self))
 }
 
 pub data Unreadable { reason: Text }
@@ -372,12 +373,22 @@ const byte_order_mark = "\u{feff}"
 
 // Reads what `save` returned, and refuses a text that has been damaged since.
 export fn Village.load(saved: Str) -> Village fails Unreadable {
-  village = json.decode<Village>(saved) catch error { fail Unreadable { reason: "{error}" } }
-
-  // The reader gives a missing field its default, which could lower the protocol's standard.
-  if not json.equals(saved.trim_prefix(byte_order_mark), village.save()) {
-    fail Unreadable { reason: "part of it is missing or has been changed" }
+  // `save` claims this condition, so what it writes always reads back as the same village.
+  claim every village: Village {
+    if checksum.remove(saved) is some(object) and json.spells(object, village) {
+      succeeds and identical(result, village)
+    }
   }
 
-  village
+  proof maps_go_by_entries()
+  if checksum.remove(saved) is some(object) {
+    return json.decode_saved<Village>(object) catch error { fail Unreadable { reason: "{error}" } }
+  }
+
+  // It's damaged, laid out differently, or from before saves had a checksum. The reader gives a
+  // missing field its default, so the text has to say all that this village would write.
+  village = json.decode<Village>(saved) catch error { fail Unreadable { reason: "{error}" } }
+  text = saved.trim_prefix(byte_order_mark)
+  if json.equals(text, village.save()) or json.equals(text, json.encode(village)) { return village }
+  fail Unreadable { reason: "part of it is missing or has been changed" }
 }

@@ -1,5 +1,6 @@
 import json
 import /revisit { Unreadable, Village }
+import /rules/checksum
 import /rules/protocol { Protocol }
 import /rules/report { Absence, HouseholdNumber }
 import /rules/sample { Sample }
@@ -26,6 +27,17 @@ fn busy_village(protocol: Protocol = Protocol {}) -> Village {
   village
 }
 
+// `busy_village(strict)`, as it was saved before there were checksums, and as it has been since.
+// Villages in the field are in both forms, so don't write these files again.
+const without_checksum: Str = embed "saves/without_checksum.json"
+const with_checksum: Str = embed "saves/with_checksum.json"
+
+// A save as it is, and in the older form, whose damage no checksum would show.
+fn in_each_form(village: Village) -> Text {
+  saved = village.save()
+  each(saved, checksum.remove(saved) else panic("a save has a checksum"))
+}
+
 test "a loaded village carries on as the saved one would have" {
   var saved = busy_village(), loaded = Village.load(saved.save())
   expect loaded.status(HouseholdNumber(1)) == :declined
@@ -37,31 +49,31 @@ test "a loaded village carries on as the saved one would have" {
 }
 
 test "a save that was cut off is refused" {
-  saved = busy_village().save()
+  saved = in_each_form(busy_village())
   expect Village.load(saved.first_bytes(each(0, 100, saved.size - 1))) fails Unreadable { .. }
 }
 
 test "a save that contradicts itself is refused" {
   (right, wrong) =
     each((`"released_batches":1`, `"released_batches":3`), (`"batch":2`, `"batch":3`))
-  expect Village.load(busy_village().save().replace(right, wrong)) fails Unreadable { .. }
+  expect Village.load(in_each_form(busy_village()).replace(right, wrong)) fails Unreadable { .. }
 }
 
 test "a save that has lost a household's reports isn't read as if there were none" {
-  saved = busy_village().save().replace(each(`"reports"`, `"released_batches"`), `"other"`)
+  saved = in_each_form(busy_village()).replace(each(`"reports"`, `"released_batches"`), `"other"`)
   expect Village.load(saved) fails Unreadable { .. }
 }
 
 test "a save with an open visit to a household that declined is refused" {
   var village = busy_village()
   _ = village.assign(on_day(1, :evening), [interviewer(1, [], 9)])
-  damaged =
-    village.save().replace(`{"away":{"whereabouts":"fields","back":"evening"}}`, `"declined"`)
+  damaged = in_each_form(village)
+    .replace(`{"away":{"whereabouts":"fields","back":"evening"}}`, `"declined"`)
   expect Village.load(damaged) fails Unreadable { .. }
 }
 
 test "a save that has lost part of its protocol isn't read with the default" {
-  saved = busy_village(strict).save()
+  saved = in_each_form(busy_village(strict))
   lost = each(
     `"attempts":6,`,
     `"times_of_day":2,`,
@@ -74,17 +86,59 @@ test "a save that has lost part of its protocol isn't read with the default" {
 
 test "a save whose field has a damaged name isn't read as if it had none" {
   name = each(`"attempts"`, `"open_visit"`, `"back"`, `"whereabouts"`)
-  expect Village.load(busy_village(strict).save().replace(name, `"other"`)) fails Unreadable { .. }
+  expect Village.load(
+    in_each_form(busy_village(strict)).replace(name, `"other"`)
+  ) fails Unreadable { .. }
 }
 
 test "a save may be laid out differently, as an editor or a database would" {
-  saved = busy_village(strict).save()
+  saved = in_each_form(busy_village(strict))
   reordered = saved.replace(
     `"reserve_batches":2,"released_batches":1`,
     `"released_batches":1,"reserve_batches":2`,
   )
   expect reordered != saved
-  expect Village.load(each(reordered, json.pretty(saved), saved + "\r\n", "\u{feff}" + saved))
-      .save()
-    == saved
+  text = each(reordered, json.pretty(saved), saved + "\r\n", "\u{feff}" + saved)
+  expect Village.load(text).save() == busy_village(strict).save()
+}
+
+test "the saves of earlier versions are still read" {
+  saved = each(without_checksum, with_checksum)
+  expect Village.load(each(saved, saved.trim())).save() == busy_village(strict).save()
+}
+
+test "a save that has lost an open visit, a refusal or a household is refused" {
+  lost = each(
+    `,"open_visit":{"household":9,"interviewer":1,"slot":{"date":"2027-03-01","time":"morning"},"purpose":"first_visit"}`,
+    `{"household":1,"interviewer":1,"slot":{"date":"2027-03-01","time":"morning"},"outcome":"declined"}`,
+    `[8,{"batch":1,"listed_languages":[],"reports":[]}],`,
+  )
+  damaged = busy_village().save().replace(lost, "")
+  expect Village.load(each(damaged, json.pretty(damaged))) fails Unreadable { .. }
+}
+
+test "a save with any one character changed is refused" {
+  saved = busy_village(strict).save()
+  for at, byte in saved.bytes {
+    other = if byte == '2' { "3" } else { "2" }
+    expect Village.load("{saved[..at]}{other}{saved[at + 1..]}") fails Unreadable { .. }
+  }
+}
+
+test "no run of members or items can drop out of a save and change the village" {
+  saved = busy_village(strict).save()
+  edges = List
+    .filled_by(saved.size, at => at)
+    .filter(at => ",[]\{}".has(saved[at]) or ",[\{".has(saved[max(at - 1, 0)]))
+  for i, from in edges {
+    for to in edges[i + 1..] {
+      loaded = Village.load(saved[..from] + saved[to..]) catch _ { continue }
+      expect loaded.save() == saved
+    }
+  }
+}
+
+test "a newer version's save is refused if reading it would drop a field" {
+  newer = checksum.add(without_checksum.replace(`"target":3`, `"target":3,"quota":2`))
+  expect Village.load(newer) fails Unreadable { .. }
 }

@@ -53,3 +53,14 @@ fn a_protocol_needs_different_times_of_day_that_the_team_works() {
         assert!(matches!(Village::new(&small_sample(), &protocol), Err(stet::Error::Call(_))));
     }
 }
+
+#[test]
+fn a_damaged_save_is_unreadable() {
+    let protocol = Protocol { attempts: 6, ..Protocol::default() };
+    let saved = Village::new(&small_sample(), &protocol).unwrap().save().unwrap();
+    assert!(Village::load(&saved).is_ok());
+    for damage in ["", r#""attempts":2,"#] {
+        let result = Village::load(&saved.replace(r#""attempts":6,"#, damage));
+        assert!(matches!(result, Err(stet::Error::Failed(Unreadable { .. }))));
+    }
+}
