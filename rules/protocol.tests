@@ -40,3 +40,18 @@ test "the last attempt is kept for a second day" {
   expect not Protocol {}.is_worth_an_attempt(misses, on_day(1, :evening))
   expect Protocol {}.is_worth_an_attempt(misses, on_day(2, :morning))
 }
+
+test "the last two attempts are kept for the two days that are still needed" {
+  protocol = Protocol { attempts: 4, times_of_day: 2, days: 3 }
+  misses = [on_day(1, :morning), on_day(1, :midday)]
+  expect protocol.is_worth_an_attempt(misses[..1], on_day(1, :evening))
+  expect not protocol.is_worth_an_attempt(misses, on_day(1, :evening))
+}
+
+test "once the attempts are made, only the time of day or the date that's lacking has to be new" {
+  one_day = TimeOfDay.all.map(time => on_day(1, time))
+  expect Protocol {}.is_worth_an_attempt(one_day, on_day(2, :morning))
+
+  two_times = [on_day(1, :morning), on_day(1, :midday), on_day(2, :morning), on_day(2, :midday)]
+  expect Protocol {}.is_worth_an_attempt(two_times, on_day(2, :evening))
+}

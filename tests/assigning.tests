@@ -31,6 +31,12 @@ test "first visits are given out in their drawn order, as far as there's room" {
     == [LeftOver { household: HouseholdNumber(5), purpose: :first_visit, obstacle: :no_room }]
 }
 
+test "revisits that are equally timely keep their drawn order" {
+  var village = village_of([7, 3, 5])
+  for household in [3, 5, 7] { report(edit village, household, start, away) }
+  expect due(village, on_day(1, :evening)) == [(7, :revisit), (3, :revisit), (5, :revisit)]
+}
+
 test "an interviewer can't be listed twice" {
   var village = village_of([1])
   expect village.assign(start, crew + crew) fails ListedTwice { interviewer: InterviewerId(1) }
@@ -100,6 +106,20 @@ test "an overdue appointment waits for its time of day, but only for two days" {
   report(edit village, 1, start, :appointment(on_day(1, :evening)))
   expect due(village, on_day(each(2, 3), :morning)) == []
   expect due(village, each(on_day(2, :evening), on_day(4, :morning))) == [(1, :overdue_appointment)]
+}
+
+test "an appointment's two days are counted by the date" {
+  var village = village_of([1])
+  report(edit village, 1, start, :appointment(on_day(1, :midday)))
+  expect due(village, on_day(3, :evening)) == []
+}
+
+test "each household that's left over says whether it lacked a speaker or room" {
+  var village = village_of([1, 2])
+  report(edit village, 1, start, :needs_language("xog"))
+  report(edit village, 2, start, :needs_language("teo"))
+  plan = village.assign(on_day(1, :midday), crew + [interviewer(2, ["teo"], 0)])
+  expect plan.left_over.map(left => left.obstacle) == [:no_speaker, :no_room]
 }
 
 test "a household that needs another language waits for somebody who speaks it" {

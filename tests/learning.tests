@@ -100,3 +100,45 @@ test "the household whose best time it is goes first" {
   report(edit village, [3], start, out_at(:market, :midday))
   expect due(village, on_day(1, :midday)) == [3, 2, 1]
 }
+
+test "a revisit isn't spent on a time of day that can't help to close the household" {
+  var village = village_of(1, Protocol { attempts: 4, times_of_day: 4 })
+  report(edit village, [1], start, away)
+  expect TimeOfDay.all.filter(time => due(village, on_day(30, time)) == [1])
+    == [:midday, :afternoon, :evening]
+}
+
+test "a revisit takes a time that's at least 60% as promising as its best" {
+  var village = village_of(2)
+  report(edit village, [1], on_day(2, :morning), away)
+  report(edit village, [2], on_day(1, :afternoon), away)
+
+  // The afternoon's 1/3 is 56% of the evening's 0.6.
+  expect not due(village, on_day(2, :afternoon)).has(1)
+
+  // The morning's 0.4 is 67% of it.
+  var other = village_of(1)
+  report(edit other, [1], on_day(1, :midday), away)
+  expect due(other, on_day(2, :morning)) == [1]
+}
+
+test "the two days of waiting for a good time start again after each miss" {
+  var village = village_of(1)
+  report(edit village, [1], start, away)
+  report(edit village, [1], on_day(4, :morning), out_at(:fields, :evening))
+  expect due(village, on_day(6, :midday)) == []
+  expect due(village, on_day(7, :midday)) == [1]
+}
+
+test "the last attempt doesn't settle for a time that's nearly the best" {
+  times: List<TimeOfDay> = [:morning, :midday, :afternoon]
+  var village = village_of(1, Protocol { attempts: 2, times_of_day: 2, working_times: times })
+  report(edit village, [1], start, away)
+  expect times.filter(time => due(village, on_day(30, time)) == [1]) == [:afternoon]
+}
+
+test "back in the morning, said in the morning, means today" {
+  var village = village_of(1)
+  report(edit village, [1], start, out_at(:unknown, :morning))
+  expect due(village, on_day(1, :evening)) == [1]
+}

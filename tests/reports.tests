@@ -48,6 +48,9 @@ test "a refusal is kept even if it's misdated, or from a household in reserve" {
   var village = small_village()
   expect village.record(visited(1, on_day(9000, :morning), :declined), now) == :declined
   expect village.record(visited(3, now, :declined), now) == :declined
+
+  // The counts are of released households.
+  expect village.progress().declined == 1
 }
 
 test "an appointment is after its visit, and at most a week ahead" {

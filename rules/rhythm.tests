@@ -1,0 +1,69 @@
+import ./report { Absence, Outcome, Report }
+import /tests/helpers { on_day, visited }
+
+fn out_at(whereabouts: Whereabouts, day: Int, time: TimeOfDay, back: TimeOfDay? = none) -> Report {
+  visited(1, on_day(day, time), :away(Absence { whereabouts, back }))
+}
+
+fn household_with(reports: [Report]) -> Household {
+  var household = Household(0, [])
+  for report in reports { household.record(report) }
+  household
+}
+
+// Returns the counts of home and away that one household teaches, from morning to evening.
+fn learned(whereabouts: Whereabouts, reports: [Report]) -> List<(Int, Int)> {
+  var rhythm = Rhythm()
+  rhythm.learn_from(household_with(reports))
+  tallies = TimeOfDay.all.map(time => rhythm.tallies.get((whereabouts, time)) else Tally {})
+  tallies.map(tally => (Int(tally.home), Int(tally.away)))
+}
+
+test "a household that was never found away teaches nothing" {
+  at_home = visited(1, on_day(1, :morning), :interviewed)
+  expect learned(each(Whereabouts.all), [at_home]) == [(0, 0), (0, 0), (0, 0), (0, 0)]
+}
+
+test "anybody who answers the door was home" {
+  answer =
+    each(Outcome.interviewed, :declined, :appointment(on_day(2, :morning)), :needs_language("teo"))
+  reports = [out_at(:fields, 1, :morning), visited(1, on_day(1, :evening), answer)]
+  expect learned(:fields, reports) == [(0, 1), (0, 0), (0, 0), (1, 0)]
+}
+
+test "ineligible and unable say nothing about who was home" {
+  ending = visited(1, on_day(1, :evening), each(Outcome.ineligible, :unable))
+  expect learned(:fields, [out_at(:fields, 1, :morning), ending])
+    == [(0, 1), (0, 0), (0, 0), (0, 0)]
+}
+
+test "a neighbor's word counts once for each time of day until the household is back" {
+  expect learned(:market, [out_at(:market, 1, :morning, :evening)])
+    == [(0, 1), (0, 1), (0, 1), (1, 0)]
+}
+
+test "a household counts toward the place that was named last, even if that report came first" {
+  told: List<Report> = [
+    out_at(:fields, 1, :morning),
+    out_at(:market, 2, :midday),
+    out_at(:unknown, 3, :evening),
+  ]
+  reports = each(told, told.reversed())
+  expect learned(:market, reports) == [(0, 1), (0, 1), (0, 0), (0, 1)]
+  expect learned(each(Whereabouts.fields, :unknown), reports) == [(0, 0), (0, 0), (0, 0), (0, 0)]
+}
+
+test "the first guess weighs as much as two visits" {
+  var rhythm = Rhythm()
+  expect TimeOfDay.all.map(time => rhythm.chance(:fields, time)) == [0.4, 0.45, 0.5, 0.6]
+  rhythm.learn_from(household_with([
+    out_at(:fields, 1, :afternoon),
+    out_at(:fields, 2, :afternoon),
+  ]))
+  expect rhythm.chance(:fields, :afternoon) == 0.25
+}
+
+test "a neighbor's word raises a time's promise, and a household's own miss lowers it" {
+  household = household_with([out_at(:fields, 1, :morning, :afternoon)])
+  expect TimeOfDay.all.map(time => Rhythm().promise(household, time)) == [0.2, 0.45, 0.75, 0.6]
+}
