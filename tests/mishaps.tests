@@ -1,0 +1,148 @@
+// Phones act out of step with each other: they report visits that nobody gave them, send old
+// reports again and hand back visits that are long gone, while the laptop restarts. Whatever
+// they've done, no household is put to harm, and the village can still be finished.
+import random
+import /revisit { Village }
+import /rules/protocol { Protocol }
+import /rules/report { Absence, HouseholdNumber, InterviewerId, Language, Outcome, Report }
+import /rules/sample { DrawnHousehold, Sample }
+import /rules/slot { Slot, TimeOfDay }
+import /rules/team { Interviewer }
+import /rules/visit { Visit }
+import ./helpers { away, interviewer, on_day }
+
+const codes: List<Language> = ["lug", "teo", "xog"]
+
+// Interviewer n speaks language n alone, and so, by the sample, does household n.
+const crew: List<Interviewer> = [
+  interviewer(0, ["lug"], 1),
+  interviewer(1, ["teo"], 1),
+  interviewer(2, ["xog"], 1),
+]
+
+// Slots are counted from the first morning, without the library's arithmetic.
+fn slot_at(tick: Int) -> Slot { on_day(1 + tick / 4, TimeOfDay.all[tick % 4]) }
+
+// What the library has accepted about one household.
+data Page {
+  language: Int,
+  heard_at: Int = -1,
+  has_declined: Bool = false,
+  // The visit that somebody is out on, and its tick.
+  out: (Visit, Int)? = none,
+}
+
+data Field {
+  village: Village,
+  pages: List<Page>,
+  tick: Int = 0,
+  given: List<Visit> = [],
+  accepted: List<Report> = [],
+}
+
+fn Field.new(protocol: Protocol) -> Field {
+  drawn =
+    List.filled_by(3, at => DrawnHousehold { number: HouseholdNumber(at), languages: [codes[at]] })
+  Field {
+    village: Village(Sample { target: 2, main: drawn[..2], reserves: [drawn[2..]] }, protocol),
+    pages: List.filled_by(3, language => Page { language }),
+  }
+}
+
+fn Field.assign(edit self) {
+  for visit in @village.assign(slot_at(@tick), crew).visits {
+    edit page = @pages[Int(visit.household)]
+    expect not page.has_declined and page.out is none
+    expect Int(visit.interviewer) == page.language
+    page.out = (visit, @tick)
+    @given.push(visit)
+  }
+}
+
+fn Field.report(edit self, household: Int, from: Int, tick: Int, outcome: Outcome) {
+  report = Report {
+    household: HouseholdNumber(household),
+    interviewer: InterviewerId(from),
+    slot: slot_at(tick),
+    outcome,
+  }
+
+  _ = @village.record(report, slot_at(@tick)) catch :not_released { return }
+  if @accepted.has(report) { return }
+  @accepted.push(report)
+
+  edit page = @pages[household]
+  if outcome is :declined { page.has_declined = true }
+  if outcome is :needs_language(code) and tick >= page.heard_at {
+    page.language = codes.find(code) else panic("no such language")
+    page.heard_at = tick
+  }
+
+  is_own = page.out is some((visit, sent)) and Int(visit.interviewer) == from and tick >= sent
+  if is_own or outcome is :interviewed | :declined | :ineligible | :unable { page.out = none }
+}
+
+fn Field.hand_back(edit self, visit: Visit) {
+  edit page = @pages[Int(visit.household)]
+  is_open = page.out is some((open, _)) and open == visit
+  expect @village.hand_back(visit) == is_open
+  if is_open { page.out = none }
+}
+
+fn any_outcome(edit rng: random.Rng, tick: Int) -> Outcome {
+  match rng.below(30) {
+    0 => :declined
+    1 => [Outcome.interviewed, :ineligible, :unable][rng.below(3)]
+    2..=7 => :appointment(slot_at(tick + 1 + rng.below(8)))
+    8..=15 => :needs_language(codes[rng.below(3)])
+    16..=21 => :away(Absence { whereabouts: :fields, back: TimeOfDay.all[rng.below(4)] })
+    else => away
+  }
+}
+
+fn Field.take_any_step(edit self, edit rng: random.Rng) {
+  match rng.below(10) {
+    0 | 1 => @tick += 1 + rng.below(4)
+    2 | 3 | 4 => @assign()
+    5 | 6 => {
+      tick = max(@tick - rng.below(4), 0)
+      @report(rng.below(3), rng.below(3), tick, any_outcome(edit rng, tick))
+    }
+    7 => if rng.choice(@given) is some(visit) { @hand_back(visit) }
+    8 => if rng.choice(@accepted) is some(repeat) { _ = @village.record(repeat, slot_at(@tick)) }
+    else => @village = Village.load(@village.save())
+  }
+}
+
+test "no mix of stray reports, stale hand-backs and restarts breaks a rule" (seed: u32) {
+  var rng = random.new(seed)
+  var field = Field(Protocol {
+    attempts: 2 + rng.below(4),
+    times_of_day: 2 + rng.below(3),
+    days: 1 + rng.below(3),
+  })
+
+  for _ in 0..80 {
+    field.take_any_step(edit rng)
+    for number, page in field.pages {
+      status = field.village.status(HouseholdNumber(number))
+      expect (status == :declined) == page.has_declined
+      expect (status is some(:assigned(_))) == (page.out is not none)
+    }
+  }
+
+  // From here on, nobody is ever home, and each visit is reported as it's made.
+  for _ in 0..400 {
+    field.assign()
+    for number, page in copy field.pages {
+      if page.out is some((visit, _)) {
+        field.report(number, Int(visit.interviewer), field.tick, away)
+      }
+    }
+
+    if field.village.progress().verdict != :stay { return }
+    field.tick += 1
+  }
+
+  panic("the team is still there after 100 days")
+}
