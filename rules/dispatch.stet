@@ -88,6 +88,7 @@ fn find_due(
     households.get(one.household) is some(household)
       and household.batch <= released_batches
       and household.may_be_visited(slot)
+      and timing.is_true_purpose(one.purpose, household, slot)
   }
 
   rhythm = rhythm_of(households)
@@ -156,11 +157,15 @@ pub fn give_out(edit households: Households, visits: [Visit]) {
   }
 }
 
-// The household may be visited in the slot, and the interviewer speaks its language.
+// The household may be visited in the slot for that purpose, and the interviewer speaks its
+// language.
 pub spec fn is_proper(visit: Visit, household: Household, slot: Slot, team: [Interviewer]) -> Bool {
-  visit.slot == slot and household.may_be_visited(slot) and any interviewer in team {
-    interviewer.id == visit.interviewer and interviewer.can_interview(household.languages())
-  }
+  visit.slot == slot
+    and household.may_be_visited(slot)
+    and timing.is_true_purpose(visit.purpose, household, slot)
+    and any interviewer in team {
+      interviewer.id == visit.interviewer and interviewer.can_interview(household.languages())
+    }
 }
 
 pub spec fn are_to_different_households(visits: [Visit]) -> Bool {

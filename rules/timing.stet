@@ -26,15 +26,7 @@ pub fn purpose_of_visit(
   }
 
   claim if is_owed_this_slot(household, slot, protocol) { result is not none }
-  claim match result {
-    some(:appointment) => household.appointment() == slot
-    some(:overdue_appointment) => household.appointment() is some(agreed) and agreed.is_before(slot)
-    some(:language_callback) => household.is_owed_a_speaker()
-    some(:revisit) => not household.is_owed_a_speaker()
-      and if household.expected_back() is some(back) { not slot.is_before(back) }
-    some(:first_visit) => household.reports.is_empty()
-    none => true
-  }
+  claim if result is some(purpose) { is_true_purpose(purpose, household, slot) }
 
   status = household.status(protocol)
   if status is :booked(agreed) { return purpose_of_booking(agreed, slot) }
@@ -98,5 +90,18 @@ pub spec fn is_owed_this_slot(household: Household, slot: Slot, protocol: Protoc
     :waiting => (household.reports.is_empty() or household.is_owed_a_speaker())
       and every report in household.reports { report.slot.is_before(slot) }
     else => false
+  }
+}
+
+pub spec fn is_true_purpose(purpose: Purpose, household: Household, slot: Slot) -> Bool {
+  match purpose {
+    :appointment => household.appointment() == slot
+    :overdue_appointment => household.appointment() is some(agreed) and agreed.is_before(slot)
+    :language_callback => household.appointment() is none and household.is_owed_a_speaker()
+    :revisit => household.appointment() is none
+      and not household.reports.is_empty()
+      and not household.is_owed_a_speaker()
+      and if household.expected_back() is some(back) { not slot.is_before(back) }
+    :first_visit => household.reports.is_empty()
   }
 }
