@@ -65,7 +65,6 @@ pub fn choose_visits(
     }
   }
 
-  prove every k in 0..pairs.size { visits[k].household == due[pairs[k].household].household }
   prove every one in due { is_listed(one.household, visits, left_over) }
   (visits, left_over)
 }

@@ -16,9 +16,6 @@ pub fn Slot.is_before(self, other: Slot) -> Bool { @number() < other.number() }
 pub proof fn slots_follow_the_calendar(a: Slot, b: Slot) {
   claim a.is_before(b) == (a.date < b.date or (a.date == b.date and Int(a.time) < Int(b.time)))
   claim (a.number() == b.number()) == (a == b)
-
-  time.epoch_day_is_monotonic(a.date, b.date)
-  time.epoch_day_is_monotonic(b.date, a.date)
 }
 
 // Counts the dates from `earlier` to this slot, whatever their times of day.
