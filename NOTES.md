@@ -28,4 +28,4 @@
 - A revisit waits up to two days for a time of day that's at least 60% as promising as its best. The attempt that would close the household waits for the best, however long that takes.
 - Each village learns for itself, by time of day and by whereabouts (fields, market or unknown), from visits and from what neighbors say. It starts by guessing that later is better. It doesn't learn days of the week.
 - A released batch is worked to the end even if the target is met first, so a village can end with more interviews than its target.
-- A save that's damaged is refused, and never repaired. Its spacing and the order of its members may change, but nothing else, so it can't be edited by hand.
+- A save whose checksum doesn't match is refused, and never repaired. Its spacing and the order of its members may change, but nothing else. One that has no checksum is read as the older form.

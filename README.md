@@ -47,7 +47,7 @@ A *slot* is a local date and one of four times of day: morning, midday, afternoo
 | `status(household)` | Says where one household stands, with its appointment or open visit. |
 | `progress()` | Counts the outcomes, and says `Stay`, `Leave` or `LeaveShort`. |
 | `chance_at_home(whereabouts, time)` | Shows what has been learned about the fields and the market. |
-| `save()`, `load(text)` | Turn the village into JSON and back. |
+| `save()`, `load(text)` | Turn the village into JSON with a checksum, and back. |
 
 The field program has four duties:
 - **Call `assign` at each of the protocol's working times,** and for any appointment outside them. A household's last attempt waits for its best time of day.
@@ -57,27 +57,38 @@ The field program has four duties:
 
 ## What's proved
 These hold for every input, in calls that return. They rely on the standard library working as it says.
-- A refusal from a sampled household is always accepted and never forgotten, and that household is never given out again.
-- A household is unreachable only after it was found away in as many slots, at as many times of day and on as many dates as the protocol requires, and never while it has a standing appointment.
-- Every household stays in the batch that it was drawn in. Batches are released whole and in order, each only if the target is out of reach without it. Nobody is sent to an unreleased household.
-- A team is told to leave only when no released household is open, and either the target is met or every batch has been released.
-- A household is never given to two interviewers in one plan, or given out while it has an open visit, or before its standing appointment. If its languages are known, its interviewer speaks one of them.
-- What `save` writes reads back as an equal village.
+- **Refusals.** A refusal from a sampled household is always accepted and never forgotten, and that household is never given out again.
+- **Reports.** Any other report is accepted exactly when its household is released and its dates make sense. It's kept as it was sent, and changes no other household. If reports disagree, `declined` wins, then `interviewed`, `ineligible` and `unable`.
+- **Unreachable.** A household is unreachable only after it was found away in as many slots, at as many times of day and on as many dates as the protocol requires. It never is while it has a standing appointment or an open visit, or hasn't been found away since it needed another language.
+- **Reserves.** Every household stays in the batch that it was drawn in. Batches are released whole and in order, each only if the target is out of reach without it, and `assign` releases all that are needed. Nobody is sent to an unreleased household.
+- **Leaving.** A team is told to leave only when no released household is open, and either the target is met or every batch has been released. It isn't told to stay once every batch is released and closed.
+- **Languages.** A household's languages are those that the sample listed, until the latest one heard at the door replaces them. If any is known, its interviewer speaks one of them.
+- **Appointments.** The appointment made last stands until the household is visited in that slot or later, and the household isn't given out before it. Slots are ordered by the calendar.
+- **Open visits.** A household is never given to two interviewers in one plan, or given out while it has an open visit. A visit ends exactly when that very visit is handed back, its interviewer reports for its slot or a later one, or anybody's report ends the work there.
+- **Order.** A plan lists its visits as appointments, overdue appointments, language callbacks, revisits and then first visits. No revisit is given out before the time that neighbors gave last. A released household that's due its appointment, its first visit or a language callback either gets a visit or is listed as left over.
+- **Saves.** `load` reads what `save` wrote as the same village, in the same drawn order.
+
+The proofs stop at the library's calls. They take the reports, the time and the team as the field program gives them, and can't see whether it does its four duties.
 
 ## What's only tested
-- The order of slots, which appointment stands, which languages a household is taken to speak, and which report ends an open visit. The proofs above take these as given.
-- That due households do get visits and a village gets finished, that appointments come first, and that nobody gets more visits than they have room for.
-- That a household which needed another language is tried again before it's closed.
+- That `new` accepts every sample without repeats, and holds just its households, in their drawn order.
+- Who gets a visit when there isn't room for all, that nobody gets more visits than they have room for, and the reason given for a household that's left over.
+- That revisits and overdue appointments do come due, and that a village gets finished.
 - The learning and the timing of revisits. Their weights are judgment, and have been tried only on made-up villages.
-- Turning away bad reports and damaged saves, and the crossing to Rust.
+- The reason given for a bad report, the counts in `progress` other than `open` and `interviewed`, and the crossing to Rust.
+- Refusing damaged saves, and reading those that are older or laid out differently.
 
-Five assumptions inside the library are checked as it runs, and a call would be aborted if one failed. The largest test is a town of 10,000 households and 200 interviewers, whose whole survey takes under a second.
+## What's checked as it runs
+- `load` checks a save's checksum, which catches accidents and not forgery. A save without one, as earlier versions wrote, is checked for missing fields and for some contradictions, but a lost open visit, report or household can't be noticed in it.
+- Six assumptions inside the library are checked, as are two counters against overflow, and a call would be aborted if one failed.
+
+The largest test is a town of 10,000 households and 200 interviewers, whose whole survey takes under a second.
 
 ## Where things are
 | Path | What it has |
 |-|-|
 | revisit.stet | The village, and every call |
-| rules/ | Household status, the protocol, learning, timing and pairing by language |
-| tests/ | Tests through the calls. fieldwork.tests runs random villages against a separate logbook |
+| rules/ | Household status, the protocol, learning, timing, pairing by language and the checksum |
+| tests/ | Tests through the calls. fieldwork.tests and mishaps.tests run random villages against separate logbooks, and saves/ has a save in each form that must still load |
 | hosts/rust/ | The Rust caller and its tests, which test/hosts.sh runs |
 | NOTES.md | Open questions, and the rules that the spec left to us |
