@@ -80,7 +80,7 @@ The proofs stop at the library's calls. They take the reports, the time and the 
 
 ## What's checked as it runs
 - `load` checks a save's checksum, which catches accidents and not forgery. A save without one, as earlier versions wrote, is checked for missing fields and for some contradictions, but a lost open visit, report or household can't be noticed in it.
-- Six assumptions inside the library are checked, as are two counters against overflow, and a call would be aborted if one failed.
+- Five assumptions inside the library are checked, as are two counters against overflow, and a call would be aborted if one failed.
 
 The largest test is a town of 10,000 households and 200 interviewers, whose whole survey takes under a second.
 

@@ -8,9 +8,10 @@ const closing = `",`
 
 // `object` is JSON with at least one member, and no space before it.
 pub fn add(object: Str) -> Text {
+  require object.starts_with("\{")
   claim remove(result) == object
 
-  members = object.strip_prefix("\{") else panic("a village is written as an object")
+  members = object[1..]
   "{opening}{digits_for(members)}{closing}{members}"
 }
 
