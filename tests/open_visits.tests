@@ -26,6 +26,16 @@ test "one interviewer's old visit doesn't take back another's in the same slot" 
   expect village.assign(sent, [interviewer(3, [], 1)]).visits == []
 }
 
+test "a hand-back that's sent twice doesn't take back the same interviewer's next visit" {
+  var (village, first) = village_with_visit()
+  expect village.hand_back(first)
+  second = village.assign(sent, [interviewer(1, [], 1)]).visits[0]
+
+  expect not village.hand_back(first)
+  expect village.assign(sent, [interviewer(2, [], 1)]).visits == []
+  expect village.hand_back(second)
+}
+
 test "a visit that differs from the open one in any way isn't taken back" {
   var (village, visit) = village_with_visit()
   other = each(
