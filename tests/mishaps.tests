@@ -23,20 +23,23 @@ const crew: List<Interviewer> = [
 // Slots are counted from the first morning, without the library's arithmetic.
 fn slot_at(tick: Int) -> Slot { on_day(1 + tick / 4, TimeOfDay.all[tick % 4]) }
 
+// One giving-out of a visit. Its position in `Field.given` tells it from any that looks the same.
+data Errand { visit: Visit, tick: Int, position: Int }
+
 // What the library has accepted about one household.
 data Page {
   language: Int,
   heard_at: Int = -1,
   has_declined: Bool = false,
-  // The visit that somebody is out on, and its tick.
-  out: (Visit, Int)? = none,
+  // What somebody is out on.
+  out: Errand? = none,
 }
 
 data Field {
   village: Village,
   pages: List<Page>,
   tick: Int = 0,
-  given: List<Visit> = [],
+  given: List<Errand> = [],
   accepted: List<Report> = [],
 }
 
@@ -54,8 +57,9 @@ fn Field.assign(edit self) {
     edit page = @pages[Int(visit.household)]
     expect not page.has_declined and page.out is none
     expect Int(visit.interviewer) == page.language
-    page.out = (visit, @tick)
-    @given.push(visit)
+    errand = Errand { visit, tick: @tick, position: @given.size }
+    page.out = errand
+    @given.push(errand)
   }
 }
 
@@ -78,14 +82,14 @@ fn Field.report(edit self, household: Int, from: Int, tick: Int, outcome: Outcom
     page.heard_at = tick
   }
 
-  is_own = page.out is some((visit, sent)) and Int(visit.interviewer) == from and tick >= sent
+  is_own = page.out is some(out) and Int(out.visit.interviewer) == from and tick >= out.tick
   if is_own or outcome is :interviewed | :declined | :ineligible | :unable { page.out = none }
 }
 
-fn Field.hand_back(edit self, visit: Visit) {
-  edit page = @pages[Int(visit.household)]
-  is_open = page.out is some((open, _)) and open == visit
-  expect @village.hand_back(visit) == is_open
+fn Field.hand_back(edit self, errand: Errand) {
+  edit page = @pages[Int(errand.visit.household)]
+  is_open = page.out == errand
+  expect @village.hand_back(errand.visit) == is_open
   if is_open { page.out = none }
 }
 
@@ -108,7 +112,7 @@ fn Field.take_any_step(edit self, edit rng: random.Rng) {
       tick = max(@tick - rng.below(4), 0)
       @report(rng.below(3), rng.below(3), tick, any_outcome(edit rng, tick))
     }
-    7 => if rng.choice(@given) is some(visit) { @hand_back(visit) }
+    7 => if rng.choice(@given) is some(errand) { @hand_back(errand) }
     8 => if rng.choice(@accepted) is some(repeat) { _ = @village.record(repeat, slot_at(@tick)) }
     else => @village = Village.load(@village.save())
   }
@@ -135,8 +139,8 @@ test "no mix of stray reports, stale hand-backs and restarts breaks a rule" (see
   for _ in 0..400 {
     field.assign()
     for number, page in copy field.pages {
-      if page.out is some((visit, _)) {
-        field.report(number, Int(visit.interviewer), field.tick, away)
+      if page.out is some(out) {
+        field.report(number, Int(out.visit.interviewer), field.tick, away)
       }
     }
 
