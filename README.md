@@ -43,7 +43,7 @@ A *slot* is a local date and one of four times of day: morning, midday, afternoo
 | `new(sample, protocol)` | Starts a village from its target, main sample and reserve batches. The protocol sets the required attempts, and the times of day that the team works. |
 | `assign(slot, team)` | Releases any reserves that are needed, and gives out visits. It also lists households that were due but had no speaker or no room. |
 | `record(report, now)` | Takes a visit's outcome. Reports may come late, twice or out of order. |
-| `hand_back(visit)` | Takes back a visit that wasn't made. |
+| `hand_back(visit)` | Takes back a visit that wasn't made, given just as `assign` returned it. It may come late or twice. |
 | `status(household)` | Says where one household stands, with its appointment or open visit. |
 | `progress()` | Counts the outcomes, and says `Stay`, `Leave` or `LeaveShort`. |
 | `chance_at_home(whereabouts, time)` | Shows what has been learned about the fields and the market. |
@@ -64,7 +64,7 @@ These hold for every input, in calls that return. They rely on the standard libr
 - **Leaving.** A team is told to leave only when no released household is open, and either the target is met or every batch has been released. It isn't told to stay once every batch is released and closed.
 - **Languages.** A household's languages are those that the sample listed, until the latest one heard at the door replaces them. If any is known, its interviewer speaks one of them.
 - **Appointments.** The appointment made last stands until the household is visited in that slot or later, and the household isn't given out before it. Slots are ordered by the calendar.
-- **Open visits.** A household is never given to two interviewers in one plan, or given out while it has an open visit. A visit ends exactly when that very visit is handed back, its interviewer reports for its slot or a later one, or anybody's report ends the work there.
+- **Open visits.** A household is never given to two interviewers in one plan, or given out while it has an open visit. A visit ends exactly when that very visit is handed back, its interviewer reports for its slot or a later one, or anybody's report ends the work there. Repeating a hand-back never ends a later visit, even one by the same interviewer in the same slot.
 - **Order.** A plan lists its visits as appointments, overdue appointments, language callbacks, revisits and then first visits. No revisit is given out before the time that neighbors gave last. A released household that's due its appointment, its first visit or a language callback either gets a visit or is listed as left over.
 - **Saves.** `load` reads what `save` wrote as the same village, in the same drawn order.
 
@@ -80,7 +80,7 @@ The proofs stop at the library's calls. They take the reports, the time and the 
 
 ## What's checked as it runs
 - `load` checks a save's checksum, which catches accidents and not forgery. A save without one, as earlier versions wrote, is checked for missing fields and for some contradictions, but a lost open visit, report or household can't be noticed in it.
-- Five assumptions inside the library are checked, as are two counters against overflow, and a call would be aborted if one failed.
+- Five assumptions inside the library are checked, as are three counters against overflow, and a call would be aborted if one failed.
 
 The largest test is a town of 10,000 households and 200 interviewers, whose whole survey takes under a second.
 

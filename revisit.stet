@@ -58,6 +58,12 @@ pub type Village {
       before.open_visit is none or @households.get(number)?.open_visit == before.open_visit
     }
   }
+  // A visit that has been taken back stays so.
+  claim every method {
+    every visit: Visit {
+      if (old self).has_taken_back(visit) { @has_taken_back(visit) }
+    }
+  }
 
 Village is Json { is_saved = true }
 
@@ -248,7 +254,7 @@ export fn Village.assign(edit self, slot: Slot, team: [Interviewer]) -> Plan fai
 }
 
 // Takes back a visit that wasn't made, which doesn't count as an attempt. Returns false if that
-// visit isn't open.
+// visit isn't open, so a hand-back may come late or twice.
 export fn Village.hand_back(edit self, visit: Visit) -> Bool {
   // Only the very visit that's open will do, so nobody can take back another interviewer's.
   claim result == ((old @households).get(visit.household)?.open_visit == visit)
@@ -259,8 +265,17 @@ export fn Village.hand_back(edit self, visit: Visit) -> Bool {
         == if result and number == visit.household { none } else { before.open_visit }
   }
 
+  // Sending it again never frees a household that somebody has been sent to since.
+  claim if result { @has_taken_back(visit) }
+  claim if (old self).has_taken_back(visit) { not result }
+
   edit household = @households.get(visit.household) else return false
   household.hand_back(visit)
+}
+
+spec fn Village.has_taken_back(self, visit: Visit) -> Bool {
+  @households.get(visit.household) is some(household)
+    and visit.earlier_hand_backs < household.hand_backs
 }
 
 // Releases as few batches as it takes to put the target within reach, and returns their households.

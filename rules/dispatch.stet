@@ -43,6 +43,7 @@ pub fn choose_visits(
       interviewer: team[pair.interviewer].id,
       slot,
       purpose: one.purpose,
+      earlier_hand_backs: households[one.household].hand_backs,
     }
   })
 
@@ -129,7 +130,9 @@ pub fn rhythm_of(households: Households) -> Rhythm {
 pub fn give_out(edit households: Households, visits: [Visit]) {
   proved require are_to_different_households(visits)
   proved require every visit in visits {
-    households.get(visit.household) is some(household) and household.may_be_visited(visit.slot)
+    households.get(visit.household) is some(household)
+      and household.may_be_visited(visit.slot)
+      and visit.earlier_hand_backs == household.hand_backs
   }
 
   claim every visit in visits {
@@ -160,6 +163,7 @@ pub fn give_out(edit households: Households, visits: [Visit]) {
 // language.
 pub spec fn is_proper(visit: Visit, household: Household, slot: Slot, team: [Interviewer]) -> Bool {
   visit.slot == slot
+    and visit.earlier_hand_backs == household.hand_backs
     and household.may_be_visited(slot)
     and timing.is_true_purpose(visit.purpose, household, slot)
     and any interviewer in team {
@@ -208,6 +212,7 @@ spec fn keeps_records(before: Households, after: Households) -> Bool {
       and now.batch == was.batch
       and now.listed_languages == was.listed_languages
       and now.reports == was.reports
+      and now.hand_backs == was.hand_backs
   }
 }
 

@@ -33,14 +33,17 @@ pub type Household {
   pub readonly listed_languages: List<Language>,
   pub readonly reports: List<Report>,
   pub readonly open_visit: Visit? = none,
+  pub readonly hand_backs: Size = 0,
 }
+  claim if @open_visit is some(visit) { visit.earlier_hand_backs == @hand_backs }
   claim @open_visit is none or every report in @reports { report.outcome is not :declined }
   // A visit isn't left open once we know how it went.
   claim if @open_visit is some(visit) {
     every report in @reports { not accounts_for(report, visit) }
   }
 
-pub Household is Json
+// Older saves have no `hand_backs`, and `load` expects a save to say all that we'd write.
+pub Household is Json { omits_defaults = true }
 
 pub fn Household.new(batch: Size, languages: [Language]) -> Household {
   Household { batch, listed_languages: languages, reports: [] }
@@ -67,7 +70,7 @@ fn settles(report: Report, visit: Visit) -> Bool {
 }
 
 pub fn Household.assign(edit self, visit: Visit) {
-  proved require @may_be_visited(visit.slot)
+  proved require @may_be_visited(visit.slot) and visit.earlier_hand_backs == @hand_backs
 
   @open_visit = visit
 }
@@ -75,6 +78,7 @@ pub fn Household.assign(edit self, visit: Visit) {
 pub fn Household.hand_back(edit self, visit: Visit) -> Bool {
   if @open_visit != visit { return false }
   @open_visit = none
+  @hand_backs += 1
   true
 }
 

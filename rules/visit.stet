@@ -1,4 +1,5 @@
 // The visits that are given to a team.
+import json { Json }
 import ./report { HouseholdNumber, InterviewerId }
 import ./slot { Slot }
 
@@ -17,7 +18,13 @@ pub data Visit {
   interviewer: InterviewerId,
   slot: Slot,
   purpose: Purpose,
+  // How many visits to the household had been handed back when this one was given out. Nothing else
+  // tells it from one of those that had the same interviewer and slot.
+  earlier_hand_backs: Size = 0,
 }
+
+// Older saves have no `earlier_hand_backs`, and `load` expects a save to say all that we'd write.
+pub Visit is Json { omits_defaults = true }
 
 pub type Obstacle =
   // Nobody on the team speaks the household's language.

@@ -42,6 +42,7 @@ test "a visit that differs from the open one in any way isn't taken back" {
     Visit { ..visit, household: HouseholdNumber(2) },
     Visit { ..visit, slot: now },
     Visit { ..visit, purpose: :revisit },
+    Visit { ..visit, earlier_hand_backs: 1 },
   )
   expect not village.hand_back(other)
   expect village.status(home) == :assigned(visit)

@@ -107,6 +107,18 @@ test "the saves of earlier versions are still read" {
   expect Village.load(each(saved, saved.trim())).save() == busy_village(strict).save()
 }
 
+test "a save remembers which visits have been handed back" {
+  var village = Village(Sample { target: 1, main: drawn([1]) }, Protocol {})
+  now = on_day(1, :morning)
+  first = village.assign(now, [interviewer(1, [], 1)]).visits[0]
+  expect village.hand_back(first)
+  second = village.assign(now, [interviewer(1, [], 1)]).visits[0]
+
+  var loaded = Village.load(each(village.save(), json.pretty(village.save())))
+  expect not loaded.hand_back(first)
+  expect loaded.hand_back(second)
+}
+
 test "a save that has lost an open visit, a refusal or a household is refused" {
   lost = each(
     `,"open_visit":{"household":9,"interviewer":1,"slot":{"date":"2027-03-01","time":"morning"},"purpose":"first_visit"}`,

@@ -1,4 +1,5 @@
 //! Checks that values, failures and rejections cross between Rust and the library.
+use field_demo::team;
 use stet_revisit::*;
 
 fn march(day: i64, time: TimeOfDay) -> Slot {
@@ -27,6 +28,16 @@ fn an_appointment_comes_back_as_the_status() {
     let (now, agreed) = (march(1, TimeOfDay::Morning), march(2, TimeOfDay::Evening));
     let status = small_village().record(&report(1, now, Outcome::Appointment(agreed)), &now);
     assert_eq!(status.unwrap(), Status::Booked(agreed));
+}
+
+#[test]
+fn a_visit_is_handed_back_only_once() {
+    let (mut village, now, team) = (small_village(), march(1, TimeOfDay::Morning), team(1));
+    let first = village.assign(&now, &team).unwrap().visits[0];
+    assert!(village.hand_back(&first).unwrap());
+    let second = village.assign(&now, &team).unwrap().visits[0];
+    assert!(!village.hand_back(&first).unwrap());
+    assert!(village.hand_back(&second).unwrap());
 }
 
 #[test]
