@@ -65,6 +65,14 @@ test "what's said about some farmers times the visits to the others, and not to 
   expect due(village, on_day(1, :evening)).has(4)
 }
 
+test "traders who are gone until tomorrow teach that the evening is no time to find the others" {
+  var village = village_of(4)
+  report(edit village, [1, 2, 3], on_day(1, :midday), out_at(:market, :morning))
+  report(edit village, [4], on_day(1, :midday), out_at(:market))
+  expect due(village, on_day(1, :evening)) == []
+  expect due(village, on_day(2, :morning)).has(4)
+}
+
 test "visits alone teach that this village's farmers are home at midday, and not in the evening" {
   var village = village_of(5)
   report(edit village, [1, 2, 3, 4], on_day(1, :evening), out_at(:fields))
