@@ -42,6 +42,18 @@ test "a neighbor's word counts once for each time of day until the household is 
     == [(0, 1), (0, 1), (0, 1), (1, 0)]
 }
 
+test "a household is learned to be away in just the slots in which its revisit is held back" {
+  told = out_at(:market, 1, each(TimeOfDay.all), each(TimeOfDay.all))
+  back = household_with([told]).expected_back() else panic("the neighbors gave a time")
+  slots = [1, 2].flat_map(day => TimeOfDay.all.map(time => on_day(day, time)))
+  gone =
+    slots.filter(slot => slot == told.slot or (told.slot.is_before(slot) and slot.is_before(back)))
+
+  expect learned(:market, [told]) == TimeOfDay.all.map(
+    time => (Int(time == back.time), Int(gone.count(slot => slot.time == time)))
+  )
+}
+
 test "a household counts toward the place that was named last, even if that report came first" {
   told: List<Report> = [
     out_at(:fields, 1, :morning),
