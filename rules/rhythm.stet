@@ -38,10 +38,13 @@ pub fn Rhythm.learn_from(edit self, household: Household) {
   }
 }
 
-// A neighbor's word counts as a visit at each time of day until the household is back.
+// A neighbor's word counts as a visit at each time of day until the household is back, which may be
+// tomorrow.
 fn Rhythm.note_return(edit self, whereabouts: Whereabouts, asked: TimeOfDay, back: TimeOfDay) {
   for time in TimeOfDay.all {
-    if Int(asked) < Int(time) < Int(back) { @note(whereabouts, time, is_home: false) }
+    if 0 < asked.slots_until(time) < asked.slots_until(back) {
+      @note(whereabouts, time, is_home: false)
+    }
   }
 
   @note(whereabouts, back, is_home: true)

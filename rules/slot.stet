@@ -4,6 +4,9 @@ import time
 // The field program decides at which hour each of these begins.
 pub type TimeOfDay = morning | midday | afternoon | evening
 
+// Counts the slots, from 0 to 3, until it's that time of day, which may be tomorrow.
+pub fn TimeOfDay.slots_until(self, next: TimeOfDay) -> Int { (Int(next) - Int(self)).floor_mod(4) }
+
 // One time of day on one date. Every visit and appointment is in a slot.
 pub data Slot { date: time.Date, time: TimeOfDay }
 
