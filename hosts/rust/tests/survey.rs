@@ -1,6 +1,6 @@
 //! Runs the made-up village, and checks the results against what its residents are really like.
 use field_demo::{residents::*, survey, team};
-use std::collections::BTreeSet;
+use std::{collections::BTreeSet, time::Instant};
 use stet_revisit::*;
 
 /// Checks that everyone in the released sample who could be found was, however hard that was.
@@ -55,4 +55,23 @@ fn a_town_of_ten_thousand_households_is_surveyed_whole() {
     let progress = village.progress().unwrap();
     assert_eq!(progress.verdict, Verdict::Leave);
     assert_nobody_is_missed(&village, &residents, 7_000 + 50 * progress.released_batches);
+}
+
+/// Plans one slot for 20,000 households and 400 interviewers, which should take about 0.1 s.
+fn plan_in_time(languages: impl Fn(i64) -> Vec<String>) -> Plan {
+    let drawn = |n| DrawnHousehold { number: HouseholdNumber(n), languages: languages(n) };
+    let sample = Sample { target: 1, main: (0..20_000).map(drawn).collect(), reserves: vec![] };
+    let mut village = Village::new(&sample, &Protocol::default()).unwrap();
+    let slot = Slot { date: TimeDate { year: 2027, month: 3, day: 1 }, time: TimeOfDay::Morning };
+
+    let started = Instant::now();
+    let plan = village.assign(&slot, &team(400)).unwrap();
+    assert!(started.elapsed().as_secs() < 4, "it took {:?}", started.elapsed());
+    plan
+}
+
+#[test]
+fn a_town_that_is_short_of_speakers_is_planned_quickly() {
+    // Only the 134 who speak Ateso can go, and each has room for four.
+    assert_eq!(plan_in_time(|_| vec!["teo".into()]).visits.len(), 134 * 4);
 }
