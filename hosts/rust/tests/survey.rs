@@ -75,3 +75,15 @@ fn a_town_that_is_short_of_speakers_is_planned_quickly() {
     // Only the 134 who speak Ateso can go, and each has room for four.
     assert_eq!(plan_in_time(|_| vec!["teo".into()]).visits.len(), 134 * 4);
 }
+
+#[test]
+fn a_town_is_planned_quickly_whichever_languages_it_has() {
+    // Each bit of a mix is one of the lists that its households take in turn. Nobody speaks xog.
+    let lists: [&[&str]; 5] = [&["teo"], &["xog", "teo"], &["xog"], &["lug"], &[]];
+    for mix in 1..1 << lists.len() {
+        let used: Vec<_> = (0..lists.len()).filter(|bit| mix >> bit & 1 == 1).collect();
+        plan_in_time(|n| {
+            lists[used[n as usize % used.len()]].iter().map(|&code| code.into()).collect()
+        });
+    }
+}
