@@ -51,11 +51,19 @@ pub fn pair_up(households: [List<Language>], team: [Interviewer]) -> List<Pair> 
   claim are_in_order(result)
 
   var pairs = List<Pair>(), room = team.map(interviewer => interviewer.visits)
-  for household in 0..households.size {
+
+  // No handover can free a speaker of these, and room only gets scarcer, so none ever will.
+  var exhausted = Set<Language>()
+  for household, languages in households {
     invariant are_in_order(pairs) and every pair in pairs { pair.household < household }
 
     if room.all(visits => visits == 0) { break }
-    (spare, offers) = find_room(household, pairs, room, households, team) else continue
+    if not languages.is_empty() and languages.all(language => exhausted.has(language)) { continue }
+    (spare, offers) = find_room(household, pairs, room, households, team) else {
+      exhausted.extend(languages)
+      continue
+    }
+
     room[spare] -= 1
 
     // Each interviewer in the chain takes over a household, which frees the one who had it.

@@ -57,7 +57,7 @@ fn a_town_of_ten_thousand_households_is_surveyed_whole() {
     assert_nobody_is_missed(&village, &residents, 7_000 + 50 * progress.released_batches);
 }
 
-/// Plans one slot for 20,000 households and 400 interviewers, which should take about 0.1 s.
+/// Plans one slot for 20,000 households and 400 interviewers, which should take well under 0.1 s.
 fn plan_in_time(languages: impl Fn(i64) -> Vec<String>) -> Plan {
     let drawn = |n| DrawnHousehold { number: HouseholdNumber(n), languages: languages(n) };
     let sample = Sample { target: 1, main: (0..20_000).map(drawn).collect(), reserves: vec![] };
