@@ -2,7 +2,7 @@ import /revisit { Village }
 import /rules/protocol { Protocol }
 import /rules/report { HouseholdNumber }
 import /rules/sample { DrawnTwice, Sample }
-import ./helpers { away, drawn, on_day, visited }
+import ./helpers { away, drawn, interviewer, on_day, visited }
 
 const now = on_day(1, :midday)
 
@@ -20,6 +20,25 @@ test "the main sample starts out waiting, and the reserves held back" {
 test "a household can't be drawn twice" {
   sample = Sample { target: 1, main: drawn([1, 2]), reserves: [drawn([3]), drawn([each(2, 3)])] }
   expect Village(sample, Protocol {}) fails DrawnTwice { .. }
+}
+
+test "every sample without repeats is taken whole, in its drawn order" (
+  main: List<Int>,
+  reserves: List<List<Int>>,
+) {
+  numbers = main + reserves.flat_map(batch => batch)
+
+  // The target is out of reach, so every batch is released.
+  sample = Sample { target: numbers.size + 1, main: drawn(main), reserves: reserves.map(drawn) }
+  if Set.of(numbers).size < numbers.size {
+    expect Village(sample, Protocol {}) fails DrawnTwice { .. }
+    return
+  }
+
+  var village = Village(sample, Protocol {})
+  plan = village.assign(now, [interviewer(1, [], numbers.size + 1)])
+  expect plan.visits.map(visit => Int(visit.household)) == numbers
+  expect plan.released.map(number => Int(number)) == numbers[main.size..]
 }
 
 test "a report changes its own household alone" {
