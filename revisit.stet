@@ -209,6 +209,13 @@ export fn Village.assign(edit self, slot: Slot, team: [Interviewer]) -> Plan fai
     }
   }
 
+  // Nobody is sent to a household that's closed, or that somebody is already visiting.
+  claim if succeeds {
+    every visit in result.visits {
+      (old @households)[visit.household].status(@protocol) is :waiting | :booked(_)
+    }
+  }
+
   claim if succeeds { dispatch.are_to_different_households(result.visits) }
   claim if succeeds { dispatch.are_by_urgency(result.visits) }
   claim if succeeds {

@@ -30,6 +30,7 @@ pub fn choose_visits(
   claim every visit in result.0 {
     households.get(visit.household) is some(household)
       and household.batch <= released_batches
+      and household.status(protocol) is :waiting | :booked(_)
       and is_proper(visit, household, slot, team)
   }
 
@@ -87,6 +88,7 @@ fn find_due(
   claim every one in result {
     households.get(one.household) is some(household)
       and household.batch <= released_batches
+      and household.status(protocol) is :waiting | :booked(_)
       and household.may_be_visited(slot)
       and timing.is_true_purpose(one.purpose, household, slot)
   }

@@ -20,6 +20,7 @@ pub fn purpose_of_visit(
   rhythm: Rhythm,
 ) -> Purpose? {
   claim if result is not none { household.may_be_visited(slot) }
+  claim if result is not none { household.status(protocol) is :waiting | :booked(_) }
   claim if household.status(protocol) == :booked(slot) { result == :appointment }
   claim if household.status(protocol) is :waiting and household.reports.is_empty() {
     result == :first_visit
