@@ -22,11 +22,13 @@ test "a household can't be drawn twice" {
   expect Village(sample, Protocol {}) fails DrawnTwice { .. }
 }
 
-test "every sample without repeats is taken whole, in its drawn order" (
-  main: List<Int>,
-  reserves: List<List<Int>>,
-) {
-  numbers = main + reserves.flat_map(batch => batch)
+test "every sample without repeats is taken whole, in its drawn order" (batches: List<List<Int>>) {
+  var seen = Set<Int>()
+  without_repeats = batches.map(batch => batch.filter(number => seen.add(number)))
+  chosen = each(without_repeats, batches)
+  main = chosen.first() else return
+  numbers = chosen.flat_map(batch => batch)
+  reserves = chosen[1..]
 
   // The target is out of reach, so every batch is released.
   sample = Sample { target: numbers.size + 1, main: drawn(main), reserves: reserves.map(drawn) }
