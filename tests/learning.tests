@@ -150,3 +150,15 @@ test "back in the morning, said in the morning, means today" {
   report(edit village, [1], start, out_at(:unknown, :morning))
   expect due(village, on_day(1, :evening)) == [1]
 }
+
+test "a household isn't closed until it has been tried at the time that its neighbors give" {
+  // The village's other farmers are home in the afternoon, and not at midday.
+  var village = village_of(6)
+  report(edit village, [2, 3, 4, 5, 6], start, out_at(:fields, :afternoon))
+  report(edit village, [2, 3, 4, 5, 6], on_day(1, :afternoon), :interviewed)
+  for slot in [start, on_day(1, :evening), on_day(2, :evening)] {
+    report(edit village, [1], slot, out_at(:fields, :midday))
+  }
+
+  expect TimeOfDay.all.filter(time => due(village, on_day(3, time)) == [1]) == [:midday]
+}
