@@ -8,7 +8,7 @@ import /rules/sample { DrawnHousehold, Sample }
 import /rules/slot { Slot, TimeOfDay }
 import /rules/team { Interviewer }
 import /rules/visit { Plan, Visit }
-import ./helpers { interviewer, on_day }
+import ./helpers { drawn, interviewer, on_day, visited }
 
 const batch_size = 3
 const batch_count = 4
@@ -118,16 +118,19 @@ fn start_village(logbook: Logbook) -> Village {
   )
 }
 
-test "every village is finished, with all the rules kept on the way" (seed: u32) {
-  var rng = random.new(seed)
+fn any_protocol(edit rng: random.Rng) -> Protocol {
   times_of_day = 2 + rng.below(3)
-  protocol = Protocol {
+  Protocol {
     attempts: 2 + rng.below(5),
     times_of_day,
     days: 1 + rng.below(3),
     working_times: TimeOfDay.all[..times_of_day + rng.below(5 - times_of_day)],
   }
+}
 
+test "every village is finished, with all the rules kept on the way" (seed: u32) {
+  var rng = random.new(seed)
+  protocol = any_protocol(edit rng)
   var logbook = Logbook {
     protocol,
     target: rng.below(8),
@@ -164,6 +167,37 @@ test "every village is finished, with all the rules kept on the way" (seed: u32)
 
       expect (village.progress().verdict != :stay) == logbook.may_leave()
       if logbook.may_leave() { return }
+    }
+  }
+
+  panic("the team is still there after a year")
+}
+
+// Each household is home at just one time of day, which for most is the same. The team is often too
+// busy to go out.
+test "a household whose neighbors know when it's home is reached, however unusual it is" (
+  seed: u32,
+) {
+  var rng = random.new(seed)
+  protocol = any_protocol(edit rng)
+  times = protocol.working_times
+  usual = rng.below(times.size)
+  home_at =
+    List.filled_by(16, number => times[if number < 12 { usual } else { rng.below(times.size) }])
+
+  sample = Sample { target: home_at.size, main: drawn(List.filled_by(home_at.size, at => at)) }
+  var village = Village(sample, protocol)
+  for day in 1..=365 {
+    for time in times {
+      now = on_day(day, time)
+      for visit in village.assign(now, [interviewer(1, [], 16 * rng.below(2))]).visits {
+        number = Int(visit.household)
+        absence = Absence { whereabouts: :fields, back: home_at[number] }
+        outcome: Outcome = if time == home_at[number] { :interviewed } else { :away(absence) }
+        expect village.record(visited(number, now, outcome), now) != :unreachable
+      }
+
+      if village.progress().verdict == :leave { return }
     }
   }
 
