@@ -25,7 +25,7 @@
 - Visits go out in this order: appointments, overdue appointments, language callbacks, revisits (those nearest their best time first), first visits. Ties go by drawn order.
 - A language reported at the door replaces those in the sample. Language codes are compared exactly.
 - A revisit isn't made before the time that neighbors gave, or at a time of day or on a date whose repeat would add to the attempts needed.
-- A revisit waits up to two days for a time of day that's at least 60% as promising as its best. The attempt that would close the household waits for the best, however long that takes.
+- A revisit waits up to two days for a time of day that's at least 60% as promising as its best. A revisit that would close the household waits for the best, however long that takes. That's the time that neighbors gave last, if the team works then and has never found the household away then.
 - Each village learns for itself, by time of day and by whereabouts (fields, market or unknown), from visits and from what neighbors say. It starts by guessing that later is better. It doesn't learn days of the week.
 - A released batch is worked to the end even if the target is met first, so a village can end with more interviews than its target.
 - A save whose checksum doesn't match is refused, and never repaired. Its spacing and the order of its members may change, but nothing else. One that has no checksum is read as the older form.

@@ -62,7 +62,7 @@ pub fn Rhythm.chance(self, whereabouts: Whereabouts, time: TimeOfDay) -> F64 {
     / (F64(tally.home) + F64(tally.away) + weight_of_guess)
 }
 
-// Weighs up a time of day for one household. What was said about it counts for more than the
+// Weighs up a time of day for one household. What was said about it counts for as much as the
 // village's habits, and each of its own misses at that time counts against it.
 pub fn Rhythm.promise(self, household: Household, time: TimeOfDay) -> F64 {
   usual = @chance(household.whereabouts() else :unknown, time)

@@ -2,7 +2,7 @@
 import ./household { Household }
 import ./protocol { Protocol }
 import ./rhythm { Rhythm }
-import ./slot { Slot }
+import ./slot { Slot, TimeOfDay }
 import ./visit { Purpose }
 
 // Most visits are put off for a better time for no more days than this, since the team may be too
@@ -50,10 +50,27 @@ fn is_time_to_revisit(
   if not protocol.is_worth_an_attempt(misses, slot) { return false }
   if household.expected_back() is some(back) and slot.is_before(back) { return false }
 
-  // The attempt that would close a household waits for its best time, however long that takes.
+  // The attempt that would close a household waits for its best time, however long that takes. An
+  // untried time that neighbors gave is best, or only those who keep the usual hours would be
+  // found.
   score = timeliness(household, slot, protocol, rhythm)
-  if protocol.shortfall(misses + [slot]).is_none() { return score >= 1.0 }
+  if protocol.shortfall(misses + [slot]).is_none() {
+    return if untried_return(household, protocol) is some(time) {
+      slot.time == time
+    } else {
+      score >= 1.0
+    }
+  }
+
   score >= fair_timeliness or slot.days_since(last_visit) > patience_days
+}
+
+// Returns the time of day that neighbors gave last, if the team works then and has never found the
+// household away then.
+fn untried_return(household: Household, protocol: Protocol) -> TimeOfDay? {
+  time = try household.expected_back()?.time
+  is_tried = household.misses().any(miss => miss.time == time)
+  if protocol.working_times.has(time) and not is_tried { time } else { none }
 }
 
 // Compares this slot with the best time of day at which the team could usefully come, and is 1 if

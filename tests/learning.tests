@@ -162,3 +162,11 @@ test "a household isn't closed until it has been tried at the time that its neig
 
   expect TimeOfDay.all.filter(time => due(village, on_day(3, time)) == [1]) == [:midday]
 }
+
+test "the last attempt doesn't wait for a neighbor's time that the team doesn't work, or has tried" {
+  times: List<TimeOfDay> = [:morning, :midday, :afternoon]
+  var village = village_of(1, Protocol { attempts: 3, times_of_day: 2, working_times: times })
+  report(edit village, [1], start, out_at(:fields, each(:evening, :midday)))
+  report(edit village, [1], on_day(1, :midday), away)
+  expect times.filter(time => due(village, on_day(30, time)) == [1]) == [:afternoon]
+}
