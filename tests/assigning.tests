@@ -80,6 +80,14 @@ test "a household is left alone until its appointment, which then comes first" {
   expect due(village, agreed) == [(2, :appointment), (1, :first_visit)]
 }
 
+test "an appointment outside the team's working times is kept" {
+  protocol = Protocol { working_times: [:morning, :midday, :afternoon] }
+  var village = Village(Sample { target: 1, main: drawn([1]) }, protocol)
+  agreed = on_day(1, :evening)
+  report(edit village, 1, start, :appointment(agreed))
+  expect due(village, agreed) == [(1, :appointment)]
+}
+
 test "visits go out by urgency, whatever the drawn order, and the least urgent are left over" {
   var village = village_of([1, 2, 3, 4, 5])
   now = on_day(2, :evening)
