@@ -52,29 +52,29 @@ A *slot* is a local date and one of four times of day: morning, midday, afternoo
 The field program has four duties:
 - **Call `assign` at each of the protocol's working times,** and for any appointment outside them. A household's last attempt waits for its best time of day.
 - **Report or hand back every visit.** Until then the household isn't given out again, and the team can't leave.
-- **Drop a visit from an interviewer's list once its household is no longer `Assigned`,** as when a refusal comes in from somebody else.
+- **Drop a visit from an interviewer's list once its household is no longer `Assigned` that visit,** as when a refusal comes in from somebody else.
 - **Keep one copy of each village, and store `save()` after each change.** An older copy doesn't know who has declined since.
 
 ## What's proved
 These hold for every input, in calls that return. They rely on the standard library working as it says.
 - **Refusals.** A refusal from a sampled household is always accepted and never forgotten, and that household is never given out again.
-- **Reports.** Any other report is accepted exactly when its household is released and its dates make sense. It's kept as it was sent, and changes no other household. If reports disagree, `declined` wins, then `interviewed`, `ineligible` and `unable`.
+- **Reports.** Any other report is accepted exactly when its household is released, it isn't dated in the future, and any appointment is after the visit and within the protocol's limit. It's kept as it was sent, and changes no other household. If reports disagree, `declined` wins, then `interviewed`, `ineligible` and `unable`.
 - **Unreachable.** A household is unreachable only after it was found away in as many slots, at as many times of day and on as many dates as the protocol requires. It never is while it has a standing appointment or an open visit, or hasn't been found away since it needed another language.
 - **Reserves.** Every household stays in the batch that it was drawn in. Batches are released whole and in order, each only if the target is out of reach without it, and `assign` releases all that are needed. Nobody is sent to an unreleased household.
 - **Leaving.** A team is told to leave only when no released household is open, and either the target is met or every batch has been released. It isn't told to stay once every batch is released and closed.
 - **Languages.** A household's languages are those that the sample listed, until the latest one heard at the door replaces them. If any is known, its interviewer speaks one of them.
 - **Appointments.** The appointment made last stands until the household is visited in that slot or later, and the household isn't given out before it. Slots are ordered by the calendar.
-- **Open visits.** A household is never given to two interviewers in one plan, or given out while it has an open visit. A visit ends exactly when that very visit is handed back, its interviewer reports for its slot or a later one, or anybody's report ends the work there. Repeating a hand-back never ends a later visit, even one by the same interviewer in the same slot.
+- **Open visits.** A household is never given to two interviewers in one plan, or given out while it's closed or has an open visit. A visit ends exactly when that very visit is handed back, its interviewer reports for its slot or a later one, or anybody's report ends the work there. Repeating a hand-back never ends a later visit, even one by the same interviewer in the same slot.
 - **Order.** A plan lists its visits as appointments, overdue appointments, language callbacks, revisits and then first visits. No revisit is given out before the time that neighbors gave last. A released household that's due its appointment, its first visit or a language callback either gets a visit or is listed as left over.
 - **Saves.** `load` reads what `save` wrote as the same village, in the same drawn order.
 
-The proofs stop at the library's calls. They take the reports, the time and the team as the field program gives them, and can't see whether it does its four duties.
+The proofs stop at the library's calls. They take the reports, the time and the team as the field program gives them, and can't see whether it does its four duties. A call with a date that doesn't exist is rejected before it begins, even if it reports a refusal, and has to be made again.
 
 ## What's only tested
 - That `new` accepts every sample without repeats, and holds just its households, in their drawn order.
-- Who gets a visit when there isn't room for all, that nobody gets more visits than they have room for, and the reason given for a household that's left over.
+- That a household is left over only if there's no speaker or no room for it, who gets a visit when there isn't room for all, that nobody gets more visits than they have room for, and the reason given for a household that's left over.
 - That revisits and overdue appointments do come due, and that a village gets finished.
-- The learning and the timing of revisits. Their weights are judgment, and have been tried only on made-up villages.
+- The learning and the timing of revisits, including that the last one is kept for the time that neighbors gave. Their weights are judgment, and have been tried only on made-up villages.
 - The reason given for a bad report, the counts in `progress` other than `open` and `interviewed`, and the crossing to Rust.
 - Refusing damaged saves, and reading those that are older or laid out differently.
 
@@ -82,7 +82,7 @@ The proofs stop at the library's calls. They take the reports, the time and the 
 - `load` checks a save's checksum, which catches accidents and not forgery. A save without one, as earlier versions wrote, is checked for missing fields and for some contradictions, but a lost open visit, report or household can't be noticed in it.
 - Five assumptions inside the library are checked, as are three counters against overflow, and a call would be aborted if one failed.
 
-The largest test is a town of 10,000 households and 200 interviewers, whose whole survey takes under a second.
+The largest tests survey a town of 10,000 households with 200 interviewers, which takes under a second, and plan one slot for 20,000 in each mix of languages. Each batch that's released costs a pass over the sample, so releasing 10,000 batches at once takes a second or two.
 
 ## Where things are
 | Path | What it has |
