@@ -1,16 +1,10 @@
 # Notes
 
 ## Open questions for the owner
-- **How many attempts are required?** The spec gives no numbers, so each village is given a protocol. The default is four attempts, at three times of day, on two days.
-- **When are reserves needed?** Here, only once the target can't be met even if every open household answers. That never releases a batch on a guess, but a team may stay longer than if batches were released on a forecast.
-- **What if a household declines after its interview?** That's taken as withdrawing consent, so the interview stops counting toward the target.
-- **What if nobody can be found who speaks a household's language?** It stays open and keeps the team in the village, until the field program reports it as `unable`. That's counted apart from `unreachable`. Who may report it is left to the field program.
 - **Should a visit that we owe wait for a good time, if a miss would close the household?** It doesn't: a language callback goes out in the next slot, and an appointment that's two days overdue at any time. So a household with three misses that answers in Ateso one evening can be closed the next morning. That falls mostly on speakers of smaller languages. Such a visit could wait for the time of day at which they were home, or the count could start again, and either would keep the team longer.
-- **What should happen if a household asks for a date beyond `appointment_days`?** The report is turned away. If the visit is then handed back, the household is given out again at once, so the team has to agree on an earlier date or report `unable`. It could have a closing status of its own. Nor is there a limit on how often a household may put the team off with a new appointment.
 - **Should a report from before the work began be refused?** A village has no start date, so only future dates are. A miss with the wrong year counts as an attempt on another day, can close the household, and can't be withdrawn. Refusing it would take a start date in `new`.
 - **Should `assign` give out only appointments outside the working times?** It gives out whatever is due, as far as the team says that it has room. So a call for one evening appointment can bring first visits and revisits too.
 - **What if a team stops working at one of the protocol's times?** The protocol can't be changed, so a household whose last attempt waits for that time keeps the verdict at `Stay`, and is in no other slot's plan. The wait could have a limit, at the cost of a poorer last attempt.
-- **Should saves from before the checksum still load?** They do, so that no village in the field is lost. In one of those, a lost open visit, report or household can't be noticed, since what's left is a valid save. It gets a checksum when it's next saved. Once none is left in the field, `load` could refuse that form.
 
 ## Rules that must always hold
 1. A household that declines is never visited again.
@@ -21,17 +15,21 @@
 6. A household is given to one interviewer at a time, and isn't given out again until we know how that visit went.
 
 ## Other rules
+- Each village is given a protocol. The default is four attempts, at three times of day, on two days.
 - Only `away` counts as an attempt, and at most once in a slot. An appointment or a language barrier neither counts nor starts the count again.
-- If reports disagree, `declined` wins, then `interviewed`, `ineligible` and `unable`. None of those can be withdrawn. A late report can reopen an unreachable household.
+- If reports disagree, `declined` wins, then `interviewed`, `ineligible` and `unable`. None of those can be withdrawn, but a refusal after an interview withdraws consent, so the interview stops counting toward the target. A late report can reopen an unreachable household.
 - A refusal is accepted even if it's misdated (with a date that exists) or its household is still in reserve. Any other report is turned away if it's dated after `now`, or its household hasn't been released.
 - An appointment is for a later slot than its visit, and at most `appointment_days` ahead (7 by default). For "come back in an hour", the interviewer keeps the visit and reports it afterward.
+- An appointment beyond that limit is turned away, so the team has to agree on an earlier date or report `unable`. If the visit is handed back instead, the household is given out again at once. A household may make any number of appointments.
 - The appointment made last stands until the household is visited in that slot or later. A missed one is offered again at the same time of day, and after two days at any time.
 - An open visit ends with a report from its interviewer for its slot or a later one, or with anybody's report that ends the work there. A visit that was made early has to be handed back as well as reported.
 - Visits go out in this order: appointments, overdue appointments, language callbacks, revisits (those nearest their best time first), first visits. Ties go by drawn order.
 - Of two appointments, languages or neighbors' times that were heard in one slot, the one recorded last stands.
 - A language reported at the door replaces those in the sample. Language codes are compared exactly.
+- A household whose language nobody speaks stays open, and keeps the team in the village, until the field program reports it as `unable`. That's counted apart from `unreachable`.
 - A revisit isn't made before the time that neighbors gave, or at a time of day or on a date whose repeat would add to the attempts needed.
 - A revisit waits up to two days for a time of day that's at least 60% as promising as its best. A revisit that would close the household waits for the best, however long that takes. That's the time that neighbors gave last, if the team works then and has never found the household away then.
 - Each village learns for itself, by time of day and by whereabouts (fields, market or unknown), from visits and from what neighbors say. Every different report counts, even two from one slot. A time of return that has already passed means tomorrow. It starts by guessing that later is better. It doesn't learn days of the week.
+- Reserves are needed only once the target can't be met even if every open household answers. They're never released on a forecast.
 - A released batch is worked to the end even if the target is met first, so a village can end with more interviews than its target.
-- A save whose checksum doesn't match is refused, and never repaired. Its spacing and the order of its members may change, but nothing else. One that has no checksum is read as the older form.
+- A save whose checksum doesn't match is refused, and never repaired. Its spacing and the order of its members may change, but nothing else. One that has no checksum still loads, as the older form, and gets a checksum when it's next saved.
