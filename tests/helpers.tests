@@ -1,4 +1,6 @@
 import time
+import /revisit { Village }
+import /rules/protocol { Protocol }
 import /rules/report { Absence, HouseholdNumber, InterviewerId, Language, Outcome, Report }
 import /rules/sample { DrawnHousehold, Sample }
 import /rules/slot { Slot, TimeOfDay }
@@ -30,4 +32,19 @@ pub fn drawn(numbers: [Int]) -> List<DrawnHousehold> {
 
 pub fn interviewer(id: Int, languages: [Language], visits: Size) -> Interviewer {
   Interviewer { id: InterviewerId(id), languages, visits }
+}
+
+// Household 101 is the main sample, and 201 is the one reserve batch.
+pub fn village_of_101() -> Village {
+  Village(Sample { target: 1, main: drawn([101]), reserves: [drawn([201])] }, Protocol {})
+}
+
+// Household 101 was away on day 1 in the morning, at midday and in the afternoon.
+pub fn after_three_misses() -> Village {
+  var village = village_of_101()
+  for at in [TimeOfDay.morning, :midday, :afternoon] {
+    _ = village.record(visited(101, on_day(1, at), away), on_day(1, at))
+  }
+
+  village
 }
