@@ -112,6 +112,15 @@ pub fn Household.status(self, protocol: Protocol) -> Status {
   // Nobody is written off because the team always came at the same time, or stood them up.
   claim if result is :unreachable { @was_away_at_two_times() and @appointment() is none }
 
+  // Nor is anybody who answered the door written off for one unlucky visit afterward.
+  claim if result is :unreachable {
+    every answer in @reports {
+      if answer.outcome is :appointment(_) | :needs_language(_) {
+        @was_away_at_two_times_after(answer.slot)
+      }
+    }
+  }
+
   if @has_declined() { return :declined }
   if @reports.any(report => report.outcome is :interviewed) { return :interviewed }
   if @reports.any(report => report.outcome is :ineligible) { return :ineligible }
@@ -285,18 +294,27 @@ pub spec fn Household.is_owed_a_speaker(self) -> Bool {
   }
 }
 
+// The report is a miss, in a later slot than every appointment was made or language was needed.
+spec fn Household.counts(self, report: Report) -> Bool {
+  report.outcome is :away(_) and every answer in @reports {
+    if answer.outcome is :appointment(_) | :needs_language(_) {
+      answer.slot.number() < report.slot.number()
+    }
+  }
+}
+
 spec fn Household.slots_away(self) -> Int {
-  Set.of(@reports.filter(report => report.outcome is :away(_)).map(report => report.slot)).size
+  Set.of(@reports.filter(report => @counts(report)).map(report => report.slot)).size
 }
 
 spec fn Household.days_away(self) -> Int {
-  Set.of(@reports.filter(report => report.outcome is :away(_)).map(report => report.slot.date)).size
+  Set.of(@reports.filter(report => @counts(report)).map(report => report.slot.date)).size
 }
 
 spec fn Household.times_away(self) -> Int { TimeOfDay.all.count(time => @was_away_at(time)) }
 
 spec fn Household.was_away_at(self, time: TimeOfDay) -> Bool {
-  any report in @reports { report.outcome is :away(_) and report.slot.time == time }
+  any report in @reports { @counts(report) and report.slot.time == time }
 }
 
 spec fn Household.was_away_at_two_times(self) -> Bool {
@@ -304,6 +322,18 @@ spec fn Household.was_away_at_two_times(self) -> Bool {
     any second in @reports {
       first.outcome is :away(_)
         and second.outcome is :away(_)
+        and first.slot.time != second.slot.time
+    }
+  }
+}
+
+spec fn Household.was_away_at_two_times_after(self, slot: Slot) -> Bool {
+  any first in @reports {
+    any second in @reports {
+      first.outcome is :away(_)
+        and second.outcome is :away(_)
+        and slot.is_before(first.slot)
+        and slot.is_before(second.slot)
         and first.slot.time != second.slot.time
     }
   }

@@ -79,3 +79,11 @@ test "a neighbor's word raises a time's promise, and a household's own miss lowe
   household = household_with([out_at(:fields, 1, :morning, :afternoon)])
   expect TimeOfDay.all.map(time => Rhythm().promise(household, time)) == [0.2, 0.45, 0.75, 0.6]
 }
+
+test "a miss from before a household answered still teaches, and its neighbor's word still holds" {
+  answer = each(Outcome.appointment(on_day(3, :morning)), :needs_language("teo"))
+  reports = [out_at(:fields, 1, :morning, :afternoon), visited(1, on_day(2, :evening), answer)]
+  expect learned(:fields, reports) == [(0, 1), (0, 1), (1, 0), (1, 0)]
+  expect TimeOfDay.all.map(time => Rhythm().promise(household_with(reports), time))
+    == [0.4, 0.45, 0.75, 0.6]
+}

@@ -16,10 +16,10 @@ const crew: List<Interviewer> = [interviewer(0, ["lug"], 2), interviewer(1, ["lu
 
 // What the library has been told about one household.
 data Page {
+  // Since it last made an appointment or needed another language.
   misses: List<Slot> = [],
   appointment: Slot? = none,
   needs_ateso: Bool = false,
-  is_owed_a_visit: Bool = false,
   is_out: Bool = false,
   ending: Outcome? = none,
 }
@@ -30,7 +30,6 @@ data Logbook { protocol: Protocol, target: Size, pages: List<Page>, released: Si
 fn Logbook.is_unreachable(self, page: Page) -> Bool {
   page.ending is none
     and not page.is_out
-    and not page.is_owed_a_visit
     and page.misses.size >= @protocol.attempts
     and Set.of(page.misses.map(miss => miss.time)).size >= @protocol.times_of_day
     and Set.of(page.misses.map(miss => miss.date)).size >= @protocol.days
@@ -83,7 +82,7 @@ fn Logbook.note(edit self, report: Report) {
   edit page = @pages[Int(report.household)]
   page.is_out = false
   page.appointment = if report.outcome is :appointment(agreed) { agreed } else { none }
-  page.is_owed_a_visit = report.outcome is :appointment(_) | :needs_language(_)
+  if report.outcome is :appointment(_) | :needs_language(_) { page.misses.clear() }
   match report.outcome {
     :away(_) => page.misses.push(report.slot)
     :needs_language(_) => page.needs_ateso = true
