@@ -1,14 +1,13 @@
 # Notes
 
 ## Open questions for the owner
-- **Should a visit that we owe wait for a good time, if a miss would close the household?** It doesn't: a language callback goes out in the next slot, and an appointment that's two days overdue at any time. So a household with three misses that answers in Ateso one evening can be closed the next morning. That falls mostly on speakers of smaller languages. Such a visit could wait for the time of day at which they were home, or the count could start again, and either would keep the team longer.
 - **Should a report from before the work began be refused?** A village has no start date, so only future dates are. A miss with the wrong year counts as an attempt on another day, can close the household, and can't be withdrawn. Refusing it would take a start date in `new`.
 - **Should `assign` give out only appointments outside the working times?** It gives out whatever is due, as far as the team says that it has room. So a call for one evening appointment can bring first visits and revisits too.
 - **What if a team stops working at one of the protocol's times?** The protocol can't be changed, so a household whose last attempt waits for that time keeps the verdict at `Stay`, and is in no other slot's plan. The wait could have a limit, at the cost of a poorer last attempt.
 
 ## Rules that must always hold
 1. A household that declines is never visited again.
-2. No household is closed as unreachable before the required attempts at different times of day, or while we owe it a visit.
+2. No household is closed as unreachable before the required attempts at different times of day, or while we owe it a visit. It has to have had all of them since it last gave us an appointment or needed another language.
 3. Reserve households are released only as whole batches, in their drawn order, and only when they're needed.
 4. A team isn't told to leave while a released household is still open, or while the village is short of its target and has reserves left.
 5. Nobody is sent to a household whose language they don't speak, or before the appointment that it asked for.
@@ -16,8 +15,9 @@
 
 ## Other rules
 - Each village is given a protocol. The default is four attempts, at three times of day, on two days.
-- Only `away` counts as an attempt, and at most once in a slot. An appointment or a language barrier neither counts nor starts the count again.
-- If reports disagree, `declined` wins, then `interviewed`, `ineligible` and `unable`. None of those can be withdrawn, but a refusal after an interview withdraws consent, so the interview stops counting toward the target. A late report can reopen an unreachable household.
+- Only `away` counts as an attempt, and at most once in a slot. An appointment or a language barrier starts the count again: only misses in later slots than the latest such visit count, in whatever order the reports arrive.
+- Timing looks only at those of a household's own misses that count. The village's learning, and what neighbors said, come from every report.
+- If reports disagree, `declined` wins, then `interviewed`, `ineligible` and `unable`. None of those can be withdrawn, but a refusal after an interview withdraws consent, so the interview stops counting toward the target. A late report can reopen an unreachable household, and so can loading a save from a build that counted every miss.
 - A refusal is accepted even if it's misdated (with a date that exists) or its household is still in reserve. Any other report is turned away if it's dated after `now`, or its household hasn't been released.
 - An appointment is for a later slot than its visit, and at most `appointment_days` ahead (7 by default). For "come back in an hour", the interviewer keeps the visit and reports it afterward.
 - An appointment beyond that limit is turned away, so the team has to agree on an earlier date or report `unable`. If the visit is handed back instead, the household is given out again at once. A household may make any number of appointments.
@@ -28,7 +28,7 @@
 - A language reported at the door replaces those in the sample. Language codes are compared exactly.
 - A household whose language nobody speaks stays open, and keeps the team in the village, until the field program reports it as `unable`. That's counted apart from `unreachable`.
 - A revisit isn't made before the time that neighbors gave, or at a time of day or on a date whose repeat would add to the attempts needed.
-- A revisit waits up to two days for a time of day that's at least 60% as promising as its best. A revisit that would close the household waits for the best, however long that takes. That's the time that neighbors gave last, if the team works then and has never found the household away then.
+- A revisit waits up to two days for a time of day that's at least 60% as promising as its best. A revisit that would close the household waits for the best, however long that takes. That's the time that neighbors gave last, if the team works then and no miss that counts was then.
 - Each village learns for itself, by time of day and by whereabouts (fields, market or unknown), from visits and from what neighbors say. Every different report counts, even two from one slot. A time of return that has already passed means tomorrow. It starts by guessing that later is better. It doesn't learn days of the week.
 - Reserves are needed only once the target can't be met even if every open household answers. They're never released on a forecast.
 - A released batch is worked to the end even if the target is met first, so a village can end with more interviews than its target.

@@ -59,7 +59,7 @@ The field program has four duties:
 These hold for every input, in calls that return. They rely on the standard library working as it says.
 - **Refusals.** A refusal from a sampled household is always accepted and never forgotten, and that household is never given out again.
 - **Reports.** Any other report is accepted exactly when its household is released, it isn't dated in the future, and any appointment is after the visit and within the protocol's limit. It's kept as it was sent, and changes no other household. If reports disagree, `declined` wins, then `interviewed`, `ineligible` and `unable`.
-- **Unreachable.** A household is unreachable only after it was found away in as many slots, at as many times of day and on as many dates as the protocol requires. It never is while it has a standing appointment or an open visit, or hasn't been found away since it needed another language.
+- **Unreachable.** A household is unreachable only after it was found away in as many slots, at as many times of day and on as many dates as the protocol requires, all later than the latest recorded visit at which it made an appointment or needed another language. It never is while it has a standing appointment or an open visit.
 - **Reserves.** Every household stays in the batch that it was drawn in. Batches are released whole and in order, each only if the target is out of reach without it, and `assign` releases all that are needed. Nobody is sent to an unreleased household.
 - **Leaving.** A team is told to leave only when no released household is open, and either the target is met or every batch has been released. It isn't told to stay once every batch is released and closed.
 - **Languages.** A household's languages are those that the sample listed, until the latest one heard at the door replaces them. If any is known, its interviewer speaks one of them.

@@ -127,7 +127,6 @@ pub fn Household.status(self, protocol: Protocol) -> Status {
   if @reports.any(report => report.outcome is :unable) { return :unable }
   if @open_visit is some(visit) { return :assigned(visit) }
   if @appointment() is some(slot) { return :booked(slot) }
-  if @awaits_speaker() { return :waiting }
   if @shortfall(protocol).is_none() { :unreachable } else { :waiting }
 }
 
@@ -136,7 +135,7 @@ pub fn Household.shortfall(self, protocol: Protocol) -> Shortfall {
   claim result.times_of_day == max(protocol.times_of_day - @times_away(), 0)
   claim result.days == max(protocol.days - @days_away(), 0)
 
-  spec away = @reports.filter(report => report.outcome is :away(_))
+  spec away = @reports.filter(report => @counts(report))
   prove @misses().map(miss => miss.date) == away.map(report => report.slot.date)
   protocol.shortfall(@misses())
 }
@@ -165,7 +164,7 @@ pub fn Household.languages(self) -> List<Language> {
 
 // Returns where the household was last said to be, or none if it has never been found away.
 pub fn Household.whereabouts(self) -> Whereabouts? {
-  if @misses().is_empty() { return none }
+  if not @reports.any(is_miss) { return none }
   told = @latest(report => report.outcome is :away(absence) and absence.whereabouts != :unknown)
   if told?.outcome is some(:away(absence)) { absence.whereabouts } else { :unknown }
 }
@@ -196,11 +195,15 @@ pub fn Household.expected_back(self) -> Slot? {
   Slot { date, time }
 }
 
-// Returns the slots in which the household was found away.
+// Returns the slots in which the household was found away since it last made an appointment or
+// needed another language. Only these count as attempts.
 pub fn Household.misses(self) -> List<Slot> {
   claim every time: TimeOfDay { result.any(miss => miss.time == time) == @was_away_at(time) }
 
-  @reports.filter(report => report.outcome is :away(_)).map(report => report.slot)
+  answered = @latest(report => is_booking(report) or is_barrier(report))?.slot
+  @reports
+    .filter(report => is_miss(report) and (answered?.is_before(report.slot) else true))
+    .map(report => report.slot)
 }
 
 // Returns the latest appointment that the household made, unless it has been visited in that slot
@@ -242,6 +245,8 @@ fn Household.latest(self, is_wanted: fn(Report) -> Bool) -> Report? {
 
   @reports.filter(is_wanted).reversed().max_by(report => report.slot.number())
 }
+
+fn is_miss(report: Report) -> Bool { report.outcome is :away(_) }
 
 fn is_barrier(report: Report) -> Bool { report.outcome is :needs_language(_) }
 

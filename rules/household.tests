@@ -53,7 +53,7 @@ test "if reports disagree, declined wins, then interviewed, ineligible and unabl
 
 test "an appointment keeps a household open until the team comes, on time or late" {
   agreed = on_day(4, :midday)
-  reports = required_misses(1) + [visited(1, on_day(1, :evening), :appointment(agreed))]
+  reports = required_misses(1) + [visited(1, on_day(0, :evening), :appointment(agreed))]
   expect status_after(reports) == :booked(agreed)
   expect status_after(reports + [visited(1, on_day(4, :morning), away)]) == :booked(agreed)
   expect status_after(reports + [visited(1, each(agreed, on_day(6, :morning)), away)])
@@ -77,7 +77,16 @@ test "of two appointments made in one slot, the one recorded last stands" {
 test "a household that needed another language is tried again before it's closed" {
   reports = required_misses(1) + [visited(1, on_day(2, :evening), :needs_language("teo"))]
   expect status_after(reports) == :waiting
-  expect status_after(reports + [visited(1, on_day(3, :morning), away)]) == :unreachable
+  expect status_after(reports + [visited(1, on_day(3, :morning), away)]) == :waiting
+}
+
+test "the count starts after the slot of the latest answer, whichever report came first" {
+  first = visited(1, on_day(0, :morning), :needs_language("teo"))
+  misses = required_misses(1)
+  (slot, status) = each((on_day(0, :evening), Status.unreachable), (misses[0].slot, Status.waiting))
+  latest = visited(1, slot, each(Outcome.needs_language("xog"), :appointment(on_day(2, :morning))))
+  reports = [first, latest] + misses
+  expect status_after(each(reports, reports.reversed())) == status
 }
 
 test "a miss in the slot of a language barrier isn't the visit that was owed" {

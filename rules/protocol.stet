@@ -5,7 +5,8 @@ pub type AtLeastOne = Int where it >= 1
 pub type AtLeastTwo = Int where it >= 2
 
 // The survey's rules for revisits. A household is unreachable once it has been found away as often
-// as `attempts`, `times_of_day` and `days` all ask.
+// as `attempts`, `times_of_day` and `days` all ask, since it last made an appointment or needed
+// another language.
 pub data Protocol {
   // Knocking twice in one slot is one attempt.
   attempts: AtLeastTwo = 4,

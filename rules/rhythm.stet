@@ -63,7 +63,7 @@ pub fn Rhythm.chance(self, whereabouts: Whereabouts, time: TimeOfDay) -> F64 {
 }
 
 // Weighs up a time of day for one household. What was said about it counts for as much as the
-// village's habits, and each of its own misses at that time counts against it.
+// village's habits, and each of its attempts at that time counts against it.
 pub fn Rhythm.promise(self, household: Household, time: TimeOfDay) -> F64 {
   usual = @chance(household.whereabouts() else :unknown, time)
   expected = if household.expected_back()?.time == time { (usual + 1.0) / 2.0 } else { usual }

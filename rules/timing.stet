@@ -65,8 +65,8 @@ fn is_time_to_revisit(
   score >= fair_timeliness or slot.days_since(last_visit) > patience_days
 }
 
-// Returns the time of day that neighbors gave last, if the team works then and has never found the
-// household away then.
+// Returns the time of day that neighbors gave last, if the team works then and no miss that counts
+// was then.
 fn untried_return(household: Household, protocol: Protocol) -> TimeOfDay? {
   time = try household.expected_back()?.time
   is_tried = household.misses().any(miss => miss.time == time)
