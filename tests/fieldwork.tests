@@ -1,5 +1,5 @@
-// Runs whole villages, with reports that come late or twice, and checks the rules in NOTES.md
-// against a logbook that's kept without any of the library's code.
+// Runs whole villages, with reports that come late or twice and a team that changes its hours, and
+// checks the rules in NOTES.md against a logbook that's kept without any of the library's code.
 import random
 import /revisit { Village }
 import /rules/protocol { Protocol }
@@ -127,6 +127,13 @@ fn any_protocol(edit rng: random.Rng) -> Protocol {
   }
 }
 
+// Returns any times of day that the protocol's attempts could be made in.
+fn any_working_times(edit rng: random.Rng, protocol: Protocol) -> List<TimeOfDay> {
+  var times: List<TimeOfDay> = TimeOfDay.all
+  for _ in 0..rng.below(5 - protocol.times_of_day) { _ = times.remove(rng.below(times.size)) }
+  times
+}
+
 test "every village is finished, with all the rules kept on the way" (seed: u32) {
   var rng = random.new(seed)
   protocol = any_protocol(edit rng)
@@ -137,8 +144,12 @@ test "every village is finished, with all the rules kept on the way" (seed: u32)
   }
 
   var village = start_village(logbook), unsent = List<Report>(), sent = List<Report>()
+  var working_times = protocol.working_times
   for day in 1..=365 {
-    for time in protocol.working_times {
+    // The team's hours settle after a week, so a visit can't just wait for the old ones to return.
+    if day <= 7 and rng.below(4) == 0 { working_times = any_working_times(edit rng, protocol) }
+
+    for time in working_times {
       now = on_day(day, time)
       plan = village.assign(now, crew)
       logbook.check_plan(plan, now)
