@@ -3,7 +3,6 @@
 ## Open questions for the owner
 - **Should a report from before the work began be refused?** A village has no start date, so only future dates are. A miss with the wrong year counts as an attempt on another day, can close the household, and can't be withdrawn. Refusing it would take a start date in `new`.
 - **Should `assign` give out only appointments outside the working times?** It gives out whatever is due, as far as the team says that it has room. So a call for one evening appointment can bring first visits and revisits too.
-- **What if a team stops working at one of the protocol's times?** The protocol can't be changed, so a household whose last attempt waits for that time keeps the verdict at `Stay`, and is in no other slot's plan. The wait could have a limit, at the cost of a poorer last attempt.
 
 ## Rules that must always hold
 1. A household that declines is never visited again.
@@ -12,9 +11,10 @@
 4. A team isn't told to leave while a released household is still open, or while the village is short of its target and has reserves left.
 5. Nobody is sent to a household whose language they don't speak, or before the appointment that it asked for.
 6. A household is given to one interviewer at a time, and isn't given out again until we know how that visit went.
+7. Changing the working times never lowers the required attempts, times of day or days.
 
 ## Other rules
-- Each village is given a protocol. The default is four attempts, at three times of day, on two days.
+- Each village is given a protocol. The default is four attempts, at three times of day, on two days. Only its working times can be changed afterward. They may be listed in any order, and a repeat counts once.
 - Only `away` counts as an attempt, and at most once in a slot. An appointment or a language barrier starts the count again: only misses in later slots than the latest such visit count, in whatever order the reports arrive.
 - Timing looks only at those of a household's own misses that count. The village's learning, and what neighbors said, come from every report.
 - If reports disagree, `declined` wins, then `interviewed`, `ineligible` and `unable`. None of those can be withdrawn, but a refusal after an interview withdraws consent, so the interview stops counting toward the target. A late report can reopen an unreachable household, and so can loading a save from a build that counted every miss.

@@ -41,6 +41,7 @@ A *slot* is a local date and one of four times of day: morning, midday, afternoo
 | Call on `Village` | What it does |
 |-|-|
 | `new(sample, protocol)` | Starts a village from its target, main sample and reserve batches. The protocol sets the required attempts, and the times of day that the team works. |
+| `set_working_times(times)` | Replaces the times of day that the team works, by which revisits are timed. It's refused if they cover fewer different times of day than the protocol requires. |
 | `assign(slot, team)` | Releases any reserves that are needed, and gives out visits. It also lists households that were due but had no speaker or no room. |
 | `record(report, now)` | Takes a visit's outcome. Reports may come late, twice or out of order. |
 | `hand_back(visit)` | Takes back a visit that wasn't made, given just as `assign` returned it. It may come late or twice. |
@@ -49,8 +50,9 @@ A *slot* is a local date and one of four times of day: morning, midday, afternoo
 | `chance_at_home(whereabouts, time)` | Shows what has been learned about the fields and the market. |
 | `save()`, `load(text)` | Turn the village into JSON with a checksum, and back. |
 
-The field program has four duties:
+The field program has five duties:
 - **Call `assign` at each of the protocol's working times,** and for any appointment outside them. A household's last attempt waits for its best time of day.
+- **Call `set_working_times` if the team drops a time of day.** Otherwise a last attempt can wait for that time for good, and the team is never told to leave.
 - **Report or hand back every visit.** Until then the household isn't given out again, and the team can't leave.
 - **Drop a visit from an interviewer's list once its household is no longer `Assigned` that visit,** as when a refusal comes in from somebody else.
 - **Keep one copy of each village, and store `save()` after each change.** An older copy doesn't know who has declined since.
@@ -60,6 +62,7 @@ These hold for every input, in calls that return. They rely on the standard libr
 - **Refusals.** A refusal from a sampled household is always accepted and never forgotten, and that household is never given out again.
 - **Reports.** Any other report is accepted exactly when its household is released, it isn't dated in the future, and any appointment is after the visit and within the protocol's limit. It's kept as it was sent, and changes no other household. If reports disagree, `declined` wins, then `interviewed`, `ineligible` and `unable`.
 - **Unreachable.** A household is unreachable only after it was found away in as many slots, at as many times of day and on as many dates as the protocol requires, all later than the latest recorded visit at which it made an appointment or needed another language. It never is while it has a standing appointment or an open visit.
+- **Working times.** New ones are accepted exactly when they cover the required number of times of day. They change no status, report, appointment or open visit, and no call changes the rest of the protocol.
 - **Reserves.** Every household stays in the batch that it was drawn in. Batches are released whole and in order, each only if the target is out of reach without it, and `assign` releases all that are needed. Nobody is sent to an unreleased household.
 - **Leaving.** A team is told to leave only when no released household is open, and either the target is met or every batch has been released. It isn't told to stay once every batch is released and closed.
 - **Languages.** A household's languages are those that the sample listed, until the latest one heard at the door replaces them. If any is known, its interviewer speaks one of them.
@@ -68,12 +71,12 @@ These hold for every input, in calls that return. They rely on the standard libr
 - **Order.** A plan lists its visits as appointments, overdue appointments, language callbacks, revisits and then first visits. No revisit is given out before the time that neighbors gave last. A released household that's due its appointment, its first visit or a language callback either gets a visit or is listed as left over.
 - **Saves.** `load` reads what `save` wrote as the same village, in the same drawn order.
 
-The proofs stop at the library's calls. They take the reports, the time and the team as the field program gives them, and can't see whether it does its four duties. A call with a date that doesn't exist is rejected before it begins, even if it reports a refusal, and has to be made again.
+The proofs stop at the library's calls. They take the reports, the time and the team as the field program gives them, and can't see whether it does its five duties. A call with a date that doesn't exist is rejected before it begins, even if it reports a refusal, and has to be made again.
 
 ## What's only tested
 - That `new` accepts every sample without repeats, and holds just its households, in their drawn order.
 - That a household is left over only if there's no speaker or no room for it, who gets a visit when there isn't room for all, that nobody gets more visits than they have room for, and the reason given for a household that's left over.
-- That revisits and overdue appointments do come due, and that a village gets finished.
+- That revisits and overdue appointments do come due, and that a village gets finished, even if its working times change.
 - The learning and the timing of revisits, including that the last one is kept for the time that neighbors gave. Their weights are judgment, and have been tried only on made-up villages.
 - The reason given for a bad report, the counts in `progress` other than `open` and `interviewed`, and the crossing to Rust.
 - Refusing damaged saves, and reading those that are older or laid out differently.

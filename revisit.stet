@@ -29,8 +29,15 @@ pub type Village {
 }
   claim @released_batches <= @reserve_batches
   claim every _, household in @households { household.batch <= @reserve_batches }
-  // The standard can't be lowered partway through.
-  claim every method { @protocol == old @protocol and @target == old @target }
+  // The standard can't be lowered partway through. Only the working times can change.
+  claim every method {
+    @protocol.attempts == old @protocol.attempts
+      and @protocol.times_of_day == old @protocol.times_of_day
+      and @protocol.days == old @protocol.days
+      and @protocol.appointment_days == old @protocol.appointment_days
+      and @target == old @target
+  }
+  claim every method except [set_working_times] { @protocol == old @protocol }
   claim every method { @reserve_batches == old @reserve_batches }
   // A batch that has been released is never taken back, and only `assign` releases one.
   claim every method { @released_batches >= old @released_batches }
@@ -88,6 +95,33 @@ export fn Village.new(sample: Sample, protocol: Protocol) -> Village fails Drawn
     reserve_batches: sample.reserves.size,
     released_batches: 0,
   }
+}
+
+// `required` is the protocol's `times_of_day`.
+pub data TooFewTimes { required: Int }
+
+TooFewTimes is Shown {
+  fn text(self) -> Text {
+    "the team has to work at {@required} different times of day or more"
+  }
+}
+
+// Replaces the times of day at which the team works. A team that drops one has to call this, or a
+// household's last attempt may wait for that time for good.
+export fn Village.set_working_times(edit self, times: [TimeOfDay]) fails TooFewTimes {
+  claim succeeds == (TimeOfDay.all.count(time => times.has(time)) >= old @protocol.times_of_day)
+  claim if succeeds { @protocol.working_times == times }
+  claim if fails { identical(self, old self) }
+
+  // Attempts, appointments and open visits all stand, and nobody is closed or reopened.
+  claim identical(self, Village { ..old self, protocol: @protocol })
+  claim every number: HouseholdNumber { @status(number) == (old self).status(number) }
+
+  required = @protocol.times_of_day
+  if TimeOfDay.all.count(time => times.has(time)) < required { fail TooFewTimes { required } }
+
+  // allow(slow-guard): a team has only a few working times, and seldom changes them.
+  @protocol = Protocol { ..@protocol, working_times: times }
 }
 
 // Why a report wasn't recorded.

@@ -147,7 +147,10 @@ test "every village is finished, with all the rules kept on the way" (seed: u32)
   var working_times = protocol.working_times
   for day in 1..=365 {
     // The team's hours settle after a week, so a visit can't just wait for the old ones to return.
-    if day <= 7 and rng.below(4) == 0 { working_times = any_working_times(edit rng, protocol) }
+    if day <= 7 and rng.below(4) == 0 {
+      working_times = any_working_times(edit rng, protocol)
+      village.set_working_times(working_times)
+    }
 
     for time in working_times {
       now = on_day(day, time)

@@ -1,13 +1,26 @@
 // A team works at some times of day, and may change which.
-import /rules/slot { TimeOfDay }
+import /revisit { TooFewTimes, Village }
+import /rules/protocol { Protocol }
+import /rules/report { HouseholdNumber }
+import /rules/sample { Sample }
+import /rules/slot { Slot, TimeOfDay }
 import /rules/team { Interviewer }
-import ./helpers { after_three_misses, away, interviewer, on_day, visited }
+import /rules/visit { Purpose }
+import ./helpers { after_three_misses, away, drawn, interviewer, on_day, visited }
 
 const crew: List<Interviewer> = [interviewer(1, [], 9)]
 const daytime: List<TimeOfDay> = [:morning, :midday, :afternoon]
 
+// Returns the visits that are given out. The team has room for all that are due.
+fn send_out(edit village: Village, slot: Slot) -> List<(Int, Purpose)> {
+  plan = village.assign(slot, crew)
+  expect plan.left_over == []
+  plan.visits.map(visit => (Int(visit.household), visit.purpose))
+}
+
 test "a team that gives up evening work can still finish the village" {
   var village = after_three_misses()
+  village.set_working_times(daytime)
   for day in 2..=30 {
     for time in daytime {
       now = on_day(day, time)
@@ -18,4 +31,39 @@ test "a team that gives up evening work can still finish the village" {
   }
 
   expect village.progress().verdict == :leave_short(1)
+}
+
+test "working times that cover too few times of day are refused, and change nothing" {
+  var village = after_three_misses()
+  saved = village.save()
+  too_few: List<List<TimeOfDay>> = [[:morning, :midday, :midday], []]
+  expect village.set_working_times(each(too_few)) fails TooFewTimes { required: 3 }
+  expect village.save() == saved
+}
+
+test "the last attempt is timed by the new working times, which are saved" {
+  var village = after_three_misses()
+  for time in daytime { expect send_out(edit village, on_day(2, time)) == [] }
+
+  village.set_working_times(daytime)
+  village = Village.load(village.save())
+  expect send_out(edit village, on_day(3, :morning)) == []
+  expect send_out(edit village, on_day(3, :midday)) == []
+  expect send_out(edit village, on_day(3, :afternoon)) == [(101, :revisit)]
+}
+
+test "an attempt, an appointment and an open visit stand when their time of day is dropped" {
+  var village = Village(Sample { target: 1, main: drawn([1, 2, 3]) }, Protocol {})
+  (now, agreed) = (on_day(1, :evening), on_day(2, :evening))
+  for time in [TimeOfDay.morning, :midday, :evening] {
+    _ = village.record(visited(1, on_day(1, time), away), now)
+  }
+
+  _ = village.record(visited(2, now, :appointment(agreed)), now)
+  visit = village.assign(now, crew).visits[0]
+
+  village.set_working_times(daytime)
+  expect village.status(HouseholdNumber(3)) == :assigned(visit)
+  expect village.record(visited(1, on_day(2, :morning), away), agreed) == :unreachable
+  expect send_out(edit village, agreed) == [(2, :appointment)]
 }

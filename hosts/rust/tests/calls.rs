@@ -66,6 +66,15 @@ fn a_protocol_needs_different_times_of_day_that_the_team_works() {
 }
 
 #[test]
+fn new_working_times_have_to_cover_the_required_times_of_day() {
+    use TimeOfDay::*;
+    let mut village = small_village();
+    let result = village.set_working_times(&[Morning, Midday, Midday]);
+    assert!(matches!(result, Err(stet::Error::Failed(TooFewTimes { required: 3 }))));
+    village.set_working_times(&[Morning, Midday, Afternoon]).unwrap();
+}
+
+#[test]
 fn a_damaged_save_is_unreadable() {
     let protocol = Protocol { attempts: 6, ..Protocol::default() };
     let saved = Village::new(&small_sample(), &protocol).unwrap().save().unwrap();
