@@ -2,7 +2,7 @@ import /revisit { Village }
 import /rules/protocol { Protocol }
 import /rules/report { HouseholdNumber }
 import /rules/sample { DrawnTwice, Sample }
-import ./helpers { away, drawn, interviewer, on_day, visited }
+import ./helpers { after_three_misses, away, drawn, interviewer, on_day, visited }
 
 const now = on_day(1, :midday)
 
@@ -63,6 +63,14 @@ test "a refusal from outside the sample is turned away" {
 test "a visit can't be in the future" {
   var village = small_village()
   expect village.record(visited(1, on_day(1, :afternoon), away), now) fails :visit_in_future
+}
+
+test "a miss with last year's date doesn't close a household" {
+  var village = after_three_misses()
+  evening = on_day(1, :evening)
+  _ = village.record(visited(101, on_day(1 - 365, :evening), away), evening) catch _ {}
+  expect village.status(HouseholdNumber(101)) == :waiting
+  expect village.assign(evening, []).released == []
 }
 
 test "a refusal is kept even if it's misdated, or from a household in reserve" {
