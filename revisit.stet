@@ -159,7 +159,9 @@ export fn Village.record(edit self, report: Report, now: Slot) -> Status fails B
   claim succeeds
     == ((old @households).get(report.household) is some(household)
       and (report.outcome is :declined
-        or (household.batch <= @released_batches and is_well_dated(report, now, @protocol))))
+        or (household.batch <= @released_batches
+          and is_well_dated(report, now, @protocol)
+          and (is_in_time(report, now) or household.reports.has(report)))))
 
   claim if succeeds {
     before = (old @households)[report.household].reports
@@ -189,6 +191,12 @@ spec fn is_well_dated(report: Report, now: Slot, protocol: Protocol) -> Bool {
       report.slot.number() < agreed.number()
         and agreed.date.day_number() <= report.slot.date.day_number() + protocol.appointment_days
     }
+}
+
+// A report that ends the work may be of any age, and any other at most three weeks old.
+spec fn is_in_time(report: Report, now: Slot) -> Bool {
+  report.outcome is :interviewed | :declined | :ineligible | :unable
+    or now.date.day_number() <= report.slot.date.day_number() + 21
 }
 
 fn Village.fault_in(self, report: Report, now: Slot) -> BadReport? {
