@@ -1,7 +1,6 @@
 # Notes
 
 ## Open questions for the owner
-- **Should a report from before the work began be refused?** A village has no start date, so only future dates are. A miss with the wrong year counts as an attempt on another day, can close the household, and can't be withdrawn. Refusing it would take a start date in `new`.
 - **Should `assign` give out only appointments outside the working times?** It gives out whatever is due, as far as the team says that it has room. So a call for one evening appointment can bring first visits and revisits too.
 
 ## Rules that must always hold
@@ -19,6 +18,7 @@
 - Timing looks only at those of a household's own misses that count. The village's learning, and what neighbors said, come from every report.
 - If reports disagree, `declined` wins, then `interviewed`, `ineligible` and `unable`. None of those can be withdrawn, but a refusal after an interview withdraws consent, so the interview stops counting toward the target. A late report can reopen an unreachable household, and so can loading a save from a build that counted every miss.
 - A refusal is accepted even if it's misdated (with a date that exists) or its household is still in reserve. Any other report is turned away if it's dated after `now`, or its household hasn't been released.
+- A miss, an appointment or a language barrier is turned away as `visit_too_old` if it's dated more than 21 days before `now`, by dates alone, unless it's an exact repeat of a recorded report. That reason comes after `not_in_sample` and `not_released`, and before those about appointments. A report that's already in a save stands, whatever its date.
 - An appointment is for a later slot than its visit, and at most `appointment_days` ahead (7 by default). For "come back in an hour", the interviewer keeps the visit and reports it afterward.
 - An appointment beyond that limit is turned away, so the team has to agree on an earlier date or report `unable`. If the visit is handed back instead, the household is given out again at once. A household may make any number of appointments.
 - The appointment made last stands until the household is visited in that slot or later. A missed one is offered again at the same time of day, and after two days at any time.

@@ -43,7 +43,7 @@ A *slot* is a local date and one of four times of day: morning, midday, afternoo
 | `new(sample, protocol)` | Starts a village from its target, main sample and reserve batches. The protocol sets the required attempts, and the times of day that the team works. |
 | `set_working_times(times)` | Replaces the times of day that the team works, by which revisits are timed. It's refused if they cover fewer different times of day than the protocol requires. |
 | `assign(slot, team)` | Releases any reserves that are needed, and gives out visits. It also lists households that were due but had no speaker or no room. |
-| `record(report, now)` | Takes a visit's outcome. Reports may come late, twice or out of order. |
+| `record(report, now)` | Takes a visit's outcome. Reports may come late, twice or out of order. A new miss, appointment or language barrier is turned away if it's dated more than 21 days before `now`. |
 | `hand_back(visit)` | Takes back a visit that wasn't made, given just as `assign` returned it. It may come late or twice. |
 | `status(household)` | Says where one household stands, with its appointment or open visit. |
 | `progress()` | Counts the outcomes, and says `Stay`, `Leave` or `LeaveShort`. |
@@ -53,14 +53,14 @@ A *slot* is a local date and one of four times of day: morning, midday, afternoo
 The field program has five duties:
 - **Call `assign` at each of the protocol's working times,** and for any appointment outside them. A household's last attempt waits for its best time of day.
 - **Call `set_working_times` if the team drops a time of day.** Otherwise a last attempt can wait for that time for good, and the team is never told to leave.
-- **Report or hand back every visit.** Until then the household isn't given out again, and the team can't leave.
+- **Report or hand back every visit.** Until then the household isn't given out again, and the team can't leave. If a report is turned away as too old, and its date is right, hand the visit back.
 - **Drop a visit from an interviewer's list once its household is no longer `Assigned` that visit,** as when a refusal comes in from somebody else.
 - **Keep one copy of each village, and store `save()` after each change.** An older copy doesn't know who has declined since.
 
 ## What's proved
 These hold for every input, in calls that return. They rely on the standard library working as it says.
 - **Refusals.** A refusal from a sampled household is always accepted and never forgotten, and that household is never given out again.
-- **Reports.** Any other report is accepted exactly when its household is released, it isn't dated in the future, and any appointment is after the visit and within the protocol's limit. It's kept as it was sent, and changes no other household. If reports disagree, `declined` wins, then `interviewed`, `ineligible` and `unable`.
+- **Reports.** Any other report is accepted exactly when its household is released, it isn't dated in the future, it's at most 21 days old (unless it ends the work or repeats a recorded one), and any appointment is after the visit and within the protocol's limit. It's kept as it was sent, and changes no other household. If reports disagree, `declined` wins, then `interviewed`, `ineligible` and `unable`.
 - **Unreachable.** A household is unreachable only after it was found away in as many slots, at as many times of day and on as many dates as the protocol requires, all later than the latest recorded visit at which it made an appointment or needed another language. It never is while it has a standing appointment or an open visit.
 - **Working times.** New ones are accepted exactly when they cover the required number of times of day. They change no status, report, appointment or open visit, and no call changes the rest of the protocol.
 - **Reserves.** Every household stays in the batch that it was drawn in. Batches are released whole and in order, each only if the target is out of reach without it, and `assign` releases all that are needed. Nobody is sent to an unreleased household.
@@ -71,7 +71,7 @@ These hold for every input, in calls that return. They rely on the standard libr
 - **Order.** A plan lists its visits as appointments, overdue appointments, language callbacks, revisits and then first visits. No revisit is given out before the time that neighbors gave last. A released household that's due its appointment, its first visit or a language callback either gets a visit or is listed as left over.
 - **Saves.** `load` reads what `save` wrote as the same village, in the same drawn order.
 
-The proofs stop at the library's calls. They take the reports, the time and the team as the field program gives them, and can't see whether it does its five duties. A call with a date that doesn't exist is rejected before it begins, even if it reports a refusal, and has to be made again.
+The proofs stop at the library's calls. They take the reports, the time and the team as the field program gives them, and can't see whether it does its five duties. The 21-day limit catches a wrong year, but smaller slips can't be noticed: a miss that's misdated within it counts as an attempt on that date. A call with a date that doesn't exist is rejected before it begins, even if it reports a refusal, and has to be made again.
 
 ## What's only tested
 - That `new` accepts every sample without repeats, and holds just its households, in their drawn order.

@@ -124,11 +124,15 @@ export fn Village.set_working_times(edit self, times: [TimeOfDay]) fails TooFewT
   @protocol = Protocol { ..@protocol, working_times: times }
 }
 
+// A report that leaves the work open is taken for misdated once it's more days old than this.
+const max_report_age_days = 21
+
 // Why a report wasn't recorded.
 pub type BadReport =
   | not_in_sample
   | not_released
   | visit_in_future
+  | visit_too_old
   | appointment_not_after_visit
   // It holds the protocol's `appointment_days`.
   | appointment_too_far_ahead(Size)
@@ -139,6 +143,7 @@ BadReport is Shown {
       :not_in_sample => "that household isn't in this village's sample"
       :not_released => "that household's reserve batch hasn't been released"
       :visit_in_future => "the visit is dated in the future"
+      :visit_too_old => "the visit is dated more than {max_report_age_days} days ago"
       :appointment_not_after_visit => "an appointment has to be in a later slot than the visit"
       :appointment_too_far_ahead(days) =>
         "an appointment can be at most {days.with_noun("day", "days")} ahead"
@@ -208,6 +213,11 @@ fn Village.fault_in(self, report: Report, now: Slot) -> BadReport? {
 
   // A mistyped date would count as an attempt, or keep the team waiting for it.
   if now.is_before(report.slot) { return :visit_in_future }
+  is_old = now.days_since(report.slot) > max_report_age_days
+  if is_old and not report.outcome.ends_the_work() and not household.reports.has(report) {
+    return :visit_too_old
+  }
+
   :appointment(agreed) = report.outcome else return none
   if not report.slot.is_before(agreed) { return :appointment_not_after_visit }
 

@@ -65,7 +65,7 @@ pub fn Household.record(edit self, report: Report) {
 // Says whether a report leaves no need to hear about the visit. One from an earlier slot or from
 // another interviewer usually doesn't, since the household may have declined on this visit.
 fn settles(report: Report, visit: Visit) -> Bool {
-  report.outcome is :interviewed | :declined | :ineligible | :unable
+  report.outcome.ends_the_work()
     or (report.interviewer == visit.interviewer and not report.slot.is_before(visit.slot))
 }
 

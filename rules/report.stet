@@ -34,6 +34,11 @@ pub type Outcome =
   // Somebody was home, but the interview has to be in this language.
   | needs_language(Language)
 
+pub table Outcome.ends_the_work(self) -> Bool {
+  :interviewed or :declined or :ineligible or :unable => true
+  :away(_) or :appointment(_) or :needs_language(_)   => false
+}
+
 pub data Report {
   household: HouseholdNumber,
   interviewer: InterviewerId,

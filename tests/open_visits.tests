@@ -64,6 +64,12 @@ test "a visit that was made early has to be handed back as well as reported" {
   expect village.status(home) == :waiting
 }
 
+test "a visit whose report is too old stays open until it's handed back" {
+  var (village, visit) = village_with_visit()
+  expect village.record(visited(1, sent, away), on_day(24, :morning)) fails :visit_too_old
+  expect village.hand_back(visit)
+}
+
 test "somebody else's report ends a visit only if it ends the work there" {
   var (village, visit) = village_with_visit()
   other = Report {

@@ -1,8 +1,9 @@
 import /revisit { Village }
+import /rules/household { Status }
 import /rules/protocol { Protocol }
-import /rules/report { HouseholdNumber }
+import /rules/report { HouseholdNumber, InterviewerId, Outcome, Report }
 import /rules/sample { DrawnTwice, Sample }
-import ./helpers { after_three_misses, away, drawn, interviewer, on_day, visited }
+import ./helpers { after_three_misses, away, drawn, interviewer, on_day, village_of_101, visited }
 
 const now = on_day(1, :midday)
 
@@ -68,9 +69,52 @@ test "a visit can't be in the future" {
 test "a miss with last year's date doesn't close a household" {
   var village = after_three_misses()
   evening = on_day(1, :evening)
-  _ = village.record(visited(101, on_day(1 - 365, :evening), away), evening) catch _ {}
+  expect village.record(visited(101, on_day(1 - 365, :evening), away), evening) fails :visit_too_old
   expect village.status(HouseholdNumber(101)) == :waiting
   expect village.assign(evening, []).released == []
+}
+
+test "a miss, an appointment or a language barrier is too old after 21 days, by the date" {
+  var village = village_of_101()
+  saved = village.save()
+  today = on_day(23, each(:morning, :evening))
+  outcome = each(away, :appointment(on_day(3, :morning)), :needs_language("teo"))
+  too_old = each(on_day(1, :evening), on_day(23 - 365, :morning))
+  expect village.record(visited(101, too_old, outcome), today) fails :visit_too_old
+  expect village.save() == saved
+  expect village.record(visited(101, on_day(2, :morning), outcome), today) succeeds
+}
+
+test "an exact repeat, or a report that ends the work, is never too old" {
+  var village = village_of_101()
+  miss = visited(101, on_day(2, :morning), away)
+  _ = village.record(miss, on_day(23, :morning))
+  saved = village.save()
+
+  april_30 = on_day(61, :morning)
+  expect village.record(miss, april_30) == :waiting
+  expect village.record(
+    Report { ..miss, interviewer: InterviewerId(2) },
+    april_30,
+  ) fails :visit_too_old
+  expect village.save() == saved
+
+  (outcome, status) = each(
+    (Outcome.interviewed, Status.interviewed),
+    (Outcome.declined, Status.declined),
+    (Outcome.ineligible, Status.ineligible),
+    (Outcome.unable, Status.unable),
+  )
+  expect village.record(visited(101, on_day(1 - 365, :morning), outcome), april_30) == status
+}
+
+test "a report's age is judged after its household, and before its appointment" {
+  var village = small_village()
+  long_ago = on_day(-30, :midday)
+  outcome: Outcome = :appointment(each(long_ago, now))
+  expect village.record(visited(4, long_ago, outcome), now) fails :not_in_sample
+  expect village.record(visited(3, long_ago, outcome), now) fails :not_released
+  expect village.record(visited(1, long_ago, outcome), now) fails :visit_too_old
 }
 
 test "a refusal is kept even if it's misdated, or from a household in reserve" {
