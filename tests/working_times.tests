@@ -67,3 +67,21 @@ test "an attempt, an appointment and an open visit stand when their time of day 
   expect village.record(visited(1, on_day(2, :morning), away), agreed) == :unreachable
   expect send_out(edit village, agreed) == [(2, :appointment)]
 }
+
+test "an evening appointment doesn't send a daytime team anywhere else" {
+  sample = Sample { target: 3, main: drawn([101, 102, 103]), reserves: [drawn([201])] }
+  var village = Village(sample, Protocol { working_times: daytime })
+  (february_25, morning) = (on_day(-3, :morning), on_day(1, :morning))
+  _ = village.record(visited(103, february_25, :appointment(on_day(-2, :morning))), february_25)
+  _ = village.record(visited(101, morning, :appointment(on_day(1, :evening))), morning)
+
+  expect send_out(edit village, on_day(1, :evening)) == [(101, :appointment)]
+  some(:assigned(sent)) = village.status(HouseholdNumber(101)) else panic("101 was given out")
+  expect village.hand_back(sent)
+
+  evening = on_day(2, :evening)
+  expect send_out(edit village, evening) == [(101, :overdue_appointment)]
+  _ = village.record(visited(101, evening, :interviewed), evening)
+  expect send_out(edit village, on_day(3, :morning))
+    == [(103, :overdue_appointment), (102, :first_visit)]
+}
