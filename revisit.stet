@@ -10,7 +10,7 @@ import ./rules/report { HouseholdNumber, Report, Whereabouts }
 import ./rules/sample { DrawnTwice, Sample, is_as_drawn }
 import ./rules/slot { Slot, TimeOfDay }
 import ./rules/team { Interviewer, ListedTwice, check_ids, have_different_ids }
-import ./rules/timing { is_owed_this_slot }
+import ./rules/timing { has_asked_for, is_owed_this_slot }
 import ./rules/visit { Plan, Visit }
 
 // A panic would cost the field program its village, so every index and sum has to be proved.
@@ -265,6 +265,15 @@ export fn Village.assign(edit self, slot: Slot, team: [Interviewer]) -> Plan fai
   claim if succeeds {
     every visit in result.visits {
       (old @households)[visit.household].status(@protocol) is :waiting | :booked(_)
+    }
+  }
+
+  // Outside the working times, a plan names only households that asked for that time of day.
+  claim if succeeds and not @protocol.working_times.has(slot.time) {
+    every number, household in old @households {
+      if dispatch.is_listed(number, result.visits, result.left_over) {
+        has_asked_for(household, slot)
+      }
     }
   }
 

@@ -101,11 +101,20 @@ fn purpose_of_booking(agreed: Slot, slot: Slot) -> Purpose? {
   }
 }
 
-// These visits never wait for a better time: an appointment, a first visit and a language callback.
+// The household's standing appointment is for this time of day, and is due now or overdue.
+pub spec fn has_asked_for(household: Household, slot: Slot) -> Bool {
+  household.appointment() is some(agreed)
+    and agreed.time == slot.time
+    and not slot.is_before(agreed)
+}
+
+// These visits never wait for a better time: an appointment at its time of day, and in the working
+// times a first visit and a language callback.
 pub spec fn is_owed_this_slot(household: Household, slot: Slot, protocol: Protocol) -> Bool {
   match household.status(protocol) {
-    :booked(agreed) => agreed == slot
-    :waiting => (household.reports.is_empty() or household.is_owed_a_speaker())
+    :booked(_) => has_asked_for(household, slot)
+    :waiting => protocol.working_times.has(slot.time)
+      and (household.reports.is_empty() or household.is_owed_a_speaker())
       and every report in household.reports { report.slot.is_before(slot) }
     else => false
   }

@@ -46,10 +46,19 @@ fn Logbook.may_leave(self) -> Bool {
     and (not @is_short() or @released == @pages.size)
 }
 
-fn Logbook.check_plan(edit self, plan: Plan, now: Slot) {
+fn Logbook.check_plan(edit self, plan: Plan, now: Slot, is_working_time: Bool) {
   before = @released
   while @is_short() and @released < @pages.size { @released += batch_size }
   expect plan.released == List.filled_by(@released - before, at => HouseholdNumber(before + at))
+
+  if not is_working_time {
+    listed = plan.visits.map(visit => visit.household) + plan.left_over.map(left => left.household)
+    for number, page in @pages {
+      has_asked =
+        page.appointment is some(agreed) and agreed.time == now.time and agreed.date <= now.date
+      expect listed.has(HouseholdNumber(number)) == (has_asked and not page.is_out)
+    }
+  }
 
   for visit in plan.visits {
     number = Int(visit.household)
@@ -152,10 +161,13 @@ test "every village is finished, with all the rules kept on the way" (seed: u32)
       village.set_working_times(working_times)
     }
 
-    for time in working_times {
+    for time in TimeOfDay.all {
+      is_working_time = working_times.has(time)
+      if not is_working_time and rng.below(2) == 0 { continue }
+
       now = on_day(day, time)
       plan = village.assign(now, crew)
-      logbook.check_plan(plan, now)
+      logbook.check_plan(plan, now, is_working_time)
       for visit in plan.visits {
         if rng.below(10) > 0 {
           unsent.push(knock(edit rng, visit, day))
