@@ -1,8 +1,5 @@
 # Notes
 
-## Open questions for the owner
-- **Should `assign` give out only appointments outside the working times?** It gives out whatever is due, as far as the team says that it has room. So a call for one evening appointment can bring first visits and revisits too.
-
 ## Rules that must always hold
 1. A household that declines is never visited again.
 2. No household is closed as unreachable before the required attempts at different times of day, or while we owe it a visit. It has to have had all of them since it last gave us an appointment or needed another language.
@@ -11,6 +8,7 @@
 5. Nobody is sent to a household whose language they don't speak, or before the appointment that it asked for.
 6. A household is given to one interviewer at a time, and isn't given out again until we know how that visit went.
 7. Changing the working times never lowers the required attempts, times of day or days.
+8. Outside the working times, nobody is sent to a household that didn't ask for that time of day.
 
 ## Other rules
 - Each village is given a protocol. The default is four attempts, at three times of day, on two days. Only its working times can be changed afterward. They may be listed in any order, and a repeat counts once.
@@ -21,7 +19,8 @@
 - A miss, an appointment or a language barrier is turned away as `visit_too_old` if it's dated more than 21 days before `now`, by dates alone, unless it's an exact repeat of a recorded report. That reason comes after `not_in_sample` and `not_released`, and before those about appointments. A report that's already in a save stands, whatever its date.
 - An appointment is for a later slot than its visit, and at most `appointment_days` ahead (7 by default). For "come back in an hour", the interviewer keeps the visit and reports it afterward.
 - An appointment beyond that limit is turned away, so the team has to agree on an earlier date or report `unable`. If the visit is handed back instead, the household is given out again at once. A household may make any number of appointments.
-- The appointment made last stands until the household is visited in that slot or later. A missed one is offered again at the same time of day, and after two days at any time.
+- The appointment made last stands until the household is visited in that slot or later. A missed one is offered again at the same time of day, and after two days at any working time.
+- Outside the working times, a plan has only households whose standing appointment, due now or overdue, is for that time of day. No other is given out or listed as left over, but reserves are still released.
 - An open visit ends with a report from its interviewer for its slot or a later one, or with anybody's report that ends the work there. A visit that was made early has to be handed back as well as reported.
 - Visits go out in this order: appointments, overdue appointments, language callbacks, revisits (those nearest their best time first), first visits. Ties go by drawn order.
 - Of two appointments, languages or neighbors' times that were heard in one slot, the one recorded last stands.

@@ -51,7 +51,7 @@ A *slot* is a local date and one of four times of day: morning, midday, afternoo
 | `save()`, `load(text)` | Turn the village into JSON with a checksum, and back. |
 
 The field program has five duties:
-- **Call `assign` at each of the protocol's working times,** and for any appointment outside them. A household's last attempt waits for its best time of day.
+- **Call `assign` at each of the protocol's working times,** and for any appointment outside them, when the plan has only households that asked for that time of day. A household's last attempt waits for its best time of day.
 - **Call `set_working_times` if the team drops a time of day.** Otherwise a last attempt can wait for that time for good, and the team is never told to leave.
 - **Report or hand back every visit.** Until then the household isn't given out again, and the team can't leave. If a report is turned away as too old, and its date is right, hand the visit back.
 - **Drop a visit from an interviewer's list once its household is no longer `Assigned` that visit,** as when a refusal comes in from somebody else.
@@ -62,13 +62,13 @@ These hold for every input, in calls that return. They rely on the standard libr
 - **Refusals.** A refusal from a sampled household is always accepted and never forgotten, and that household is never given out again.
 - **Reports.** Any other report is accepted exactly when its household is released, it isn't dated in the future, it's at most 21 days old (unless it ends the work or repeats a recorded one), and any appointment is after the visit and within the protocol's limit. It's kept as it was sent, and changes no other household. If reports disagree, `declined` wins, then `interviewed`, `ineligible` and `unable`.
 - **Unreachable.** A household is unreachable only after it was found away in as many slots, at as many times of day and on as many dates as the protocol requires, all later than the latest recorded visit at which it made an appointment or needed another language. It never is while it has a standing appointment or an open visit.
-- **Working times.** New ones are accepted exactly when they cover the required number of times of day. They change no status, report, appointment or open visit, and no call changes the rest of the protocol.
+- **Working times.** New ones are accepted exactly when they cover the required number of times of day. They change no status, report, appointment or open visit, and no call changes the rest of the protocol. Outside the working times, a household is given out or listed as left over only if its standing appointment, due or overdue, is for that time of day.
 - **Reserves.** Every household stays in the batch that it was drawn in. Batches are released whole and in order, each only if the target is out of reach without it, and `assign` releases all that are needed. Nobody is sent to an unreleased household.
 - **Leaving.** A team is told to leave only when no released household is open, and either the target is met or every batch has been released. It isn't told to stay once every batch is released and closed.
 - **Languages.** A household's languages are those that the sample listed, until the latest one heard at the door replaces them. If any is known, its interviewer speaks one of them.
 - **Appointments.** The appointment made last stands until the household is visited in that slot or later, and the household isn't given out before it. Slots are ordered by the calendar.
 - **Open visits.** A household is never given to two interviewers in one plan, or given out while it's closed or has an open visit. A visit ends exactly when that very visit is handed back, its interviewer reports for its slot or a later one, or anybody's report ends the work there. Repeating a hand-back never ends a later visit, even one by the same interviewer in the same slot.
-- **Order.** A plan lists its visits as appointments, overdue appointments, language callbacks, revisits and then first visits. No revisit is given out before the time that neighbors gave last. A released household that's due its appointment, its first visit or a language callback either gets a visit or is listed as left over.
+- **Order.** A plan lists its visits as appointments, overdue appointments, language callbacks, revisits and then first visits. No revisit is given out before the time that neighbors gave last. A released household either gets a visit or is listed as left over if its appointment for that time of day is due or overdue, or if it's a working time and it's due its first visit or a language callback.
 - **Saves.** `load` reads what `save` wrote as the same village, in the same drawn order.
 
 The proofs stop at the library's calls. They take the reports, the time and the team as the field program gives them, and can't see whether it does its five duties. The 21-day limit catches a wrong year, but smaller slips can't be noticed: a miss that's misdated within it counts as an attempt on that date. A call with a date that doesn't exist is rejected before it begins, even if it reports a refusal, and has to be made again.
@@ -76,7 +76,7 @@ The proofs stop at the library's calls. They take the reports, the time and the 
 ## What's only tested
 - That `new` accepts every sample without repeats, and holds just its households, in their drawn order.
 - That a household is left over only if there's no speaker or no room for it, who gets a visit when there isn't room for all, that nobody gets more visits than they have room for, and the reason given for a household that's left over.
-- That revisits and overdue appointments do come due, and that a village gets finished, even if its working times change.
+- That revisits do come due, as do overdue appointments at other times of day, and that a village gets finished, even if its working times change.
 - The learning and the timing of revisits, including that the last one is kept for the time that neighbors gave. Their weights are judgment, and have been tried only on made-up villages.
 - The reason given for a bad report, the counts in `progress` other than `open` and `interviewed`, and the crossing to Rust.
 - Refusing damaged saves, and reading those that are older or laid out differently.
@@ -94,4 +94,4 @@ The largest tests survey a town of 10,000 households with 200 interviewers, whic
 | rules/ | Household status, the protocol, learning, timing, pairing by language and the checksum |
 | tests/ | Tests through the calls. fieldwork.tests and mishaps.tests run random villages against separate logbooks, and saves/ has a save in each form that must still load |
 | hosts/rust/ | The Rust caller and its tests, which test/hosts.sh runs |
-| NOTES.md | Open questions, and the rules that the spec left to us |
+| NOTES.md | The rules that must always hold, and those that the spec left to us |

@@ -34,6 +34,12 @@ pub fn choose_visits(
       and is_proper(visit, household, slot, team)
   }
 
+  claim if not protocol.working_times.has(slot.time) {
+    every number, household in households {
+      if is_listed(number, result.0, result.1) { timing.has_asked_for(household, slot) }
+    }
+  }
+
   due = by_urgency(find_due(households, released_batches, protocol, slot))
   languages = due.map(one => households[one.household].languages())
   pairs = pair_up(languages, team)
@@ -53,6 +59,10 @@ pub fn choose_visits(
   for at, one in due {
     invariant every i in 0..at {
       paired.has(i) or any left in left_over { left.household == due[i].household }
+    }
+
+    invariant every left in left_over {
+      any i in 0..at { left.household == due[i].household }
     }
 
     if paired.has(at) { continue }
@@ -91,6 +101,7 @@ fn find_due(
       and household.status(protocol) is :waiting | :booked(_)
       and household.may_be_visited(slot)
       and timing.is_true_purpose(one.purpose, household, slot)
+      and (protocol.working_times.has(slot.time) or timing.has_asked_for(household, slot))
   }
 
   rhythm = rhythm_of(households)

@@ -23,15 +23,20 @@ pub fn purpose_of_visit(
   claim if result is not none { household.status(protocol) is :waiting | :booked(_) }
   claim if household.status(protocol) == :booked(slot) { result == :appointment }
   claim if household.status(protocol) is :waiting and household.reports.is_empty() {
-    result == :first_visit
+    (result == :first_visit) == protocol.working_times.has(slot.time)
   }
 
   claim if is_owed_this_slot(household, slot, protocol) { result is not none }
+  claim if result is not none {
+    protocol.working_times.has(slot.time) or has_asked_for(household, slot)
+  }
+
   claim if result is some(purpose) { is_true_purpose(purpose, household, slot) }
 
   status = household.status(protocol)
-  if status is :booked(agreed) { return purpose_of_booking(agreed, slot) }
-  if status is not :waiting { return none }
+  is_working_time = protocol.working_times.has(slot.time)
+  if status is :booked(agreed) { return purpose_of_booking(agreed, slot, is_working_time) }
+  if status is not :waiting or not is_working_time { return none }
 
   last_visit = household.last_visit() else return :first_visit
   if not last_visit.is_before(slot) { return none }
@@ -89,12 +94,12 @@ pub fn timeliness(household: Household, slot: Slot, protocol: Protocol, rhythm: 
   now / best
 }
 
-fn purpose_of_booking(agreed: Slot, slot: Slot) -> Purpose? {
+fn purpose_of_booking(agreed: Slot, slot: Slot, is_working_time: Bool) -> Purpose? {
   if slot == agreed { return :appointment }
   if slot.is_before(agreed) { return none }
 
   // The time of day that they chose is still the likeliest one to find them.
-  if slot.time == agreed.time or slot.days_since(agreed) > patience_days {
+  if slot.time == agreed.time or (is_working_time and slot.days_since(agreed) > patience_days) {
     :overdue_appointment
   } else {
     none

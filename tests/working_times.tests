@@ -5,8 +5,8 @@ import /rules/report { HouseholdNumber }
 import /rules/sample { Sample }
 import /rules/slot { Slot, TimeOfDay }
 import /rules/team { Interviewer }
-import /rules/visit { Purpose }
-import ./helpers { after_three_misses, away, drawn, interviewer, on_day, visited }
+import /rules/visit { Plan, Purpose }
+import ./helpers { after_three_misses, away, drawn, interviewer, on_day, village_of_101, visited }
 
 const crew: List<Interviewer> = [interviewer(1, [], 9)]
 const daytime: List<TimeOfDay> = [:morning, :midday, :afternoon]
@@ -84,4 +84,14 @@ test "an evening appointment doesn't send a daytime team anywhere else" {
   _ = village.record(visited(101, evening, :interviewed), evening)
   expect send_out(edit village, on_day(3, :morning))
     == [(103, :overdue_appointment), (102, :first_visit)]
+}
+
+test "reserves are released outside the working times, and wait for them" {
+  var village = village_of_101()
+  village.set_working_times(daytime)
+  evening = on_day(1, :evening)
+  _ = village.record(visited(101, evening, :ineligible), evening)
+  expect village.assign(evening, crew)
+    == Plan { released: [HouseholdNumber(201)], visits: [], left_over: [] }
+  expect send_out(edit village, on_day(2, :morning)) == [(201, :first_visit)]
 }
