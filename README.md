@@ -51,7 +51,7 @@ A *slot* is a local date and one of four times of day: morning, midday, afternoo
 | `save()`, `load(text)` | Turn the village into JSON with a checksum, and back. |
 
 The field program has five duties:
-- **Call `assign` at each of the protocol's working times,** and for any appointment outside them, when the plan has only households that asked for that time of day. A household's last attempt waits for its best time of day.
+- **Call `assign` at each of the protocol's working times,** and for any appointment outside them. A household's last attempt waits for its best working time. Outside the working times, a plan has only households that asked for that time of day.
 - **Call `set_working_times` if the team drops a time of day.** Otherwise a last attempt can wait for that time for good, and the team is never told to leave.
 - **Report or hand back every visit.** Until then the household isn't given out again, and the team can't leave. If a report is turned away as too old, and its date is right, hand the visit back.
 - **Drop a visit from an interviewer's list once its household is no longer `Assigned` that visit,** as when a refusal comes in from somebody else.
@@ -68,7 +68,7 @@ These hold for every input, in calls that return. They rely on the standard libr
 - **Languages.** A household's languages are those that the sample listed, until the latest one heard at the door replaces them. If any is known, its interviewer speaks one of them.
 - **Appointments.** The appointment made last stands until the household is visited in that slot or later, and the household isn't given out before it. Slots are ordered by the calendar.
 - **Open visits.** A household is never given to two interviewers in one plan, or given out while it's closed or has an open visit. A visit ends exactly when that very visit is handed back, its interviewer reports for its slot or a later one, or anybody's report ends the work there. Repeating a hand-back never ends a later visit, even one by the same interviewer in the same slot.
-- **Order.** A plan lists its visits as appointments, overdue appointments, language callbacks, revisits and then first visits. No revisit is given out before the time that neighbors gave last. A released household either gets a visit or is listed as left over if its appointment for that time of day is due or overdue, or if it's a working time and it's due its first visit or a language callback.
+- **Order.** A plan lists its visits as appointments, overdue appointments, language callbacks, revisits and then first visits. No revisit is given out before the time that neighbors gave last. A released household whose appointment for that time of day is due or overdue either gets a visit or is listed as left over. In the working times, so does one that's due its first visit or a language callback.
 - **Saves.** `load` reads what `save` wrote as the same village, in the same drawn order.
 
 The proofs stop at the library's calls. They take the reports, the time and the team as the field program gives them, and can't see whether it does its five duties. The 21-day limit catches a wrong year, but smaller slips can't be noticed: a miss that's misdated within it counts as an attempt on that date. A call with a date that doesn't exist is rejected before it begins, even if it reports a refusal, and has to be made again.
