@@ -136,6 +136,7 @@ pub type BadReport =
   | appointment_not_after_visit
   // It holds the protocol's `appointment_days`.
   | appointment_too_far_ahead(Size)
+  | return_not_after_visit
 
 BadReport is Shown {
   fn text(self) -> Text {
@@ -147,6 +148,7 @@ BadReport is Shown {
       :appointment_not_after_visit => "an appointment has to be in a later slot than the visit"
       :appointment_too_far_ahead(days) =>
         "an appointment can be at most {days.with_noun("day", "days")} ahead"
+      :return_not_after_visit => "a trip's return date has to be later than the visit's date"
     }
   }
 }
@@ -196,6 +198,7 @@ spec fn is_well_dated(report: Report, now: Slot, protocol: Protocol) -> Bool {
       report.slot.number() < agreed.number()
         and agreed.date.day_number() <= report.slot.date.day_number() + protocol.appointment_days
     }
+    and if report.outcome is :travelling(back) { report.slot.date.day_number() < back.day_number() }
 }
 
 // A report that ends the work may be of any age, and any other at most three weeks old.
@@ -216,6 +219,10 @@ fn Village.fault_in(self, report: Report, now: Slot) -> BadReport? {
   is_old = now.days_since(report.slot) > max_report_age_days
   if is_old and not report.outcome.ends_the_work() and not household.reports.has(report) {
     return :visit_too_old
+  }
+
+  if report.outcome is :travelling(back) and back <= report.slot.date {
+    return :return_not_after_visit
   }
 
   :appointment(agreed) = report.outcome else return none

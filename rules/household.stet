@@ -1,6 +1,7 @@
 // One sampled household. Its status is worked out from its reports, by the slots that they name, so
 // phones may send them late, twice or out of order.
 import json { Json }
+import time { Date }
 import ./protocol { Protocol, Shortfall }
 import ./report { Absence, Language, Report, Whereabouts }
 import ./slot { Slot, TimeOfDay }
@@ -13,6 +14,8 @@ pub type Status =
   | waiting
   // It has an appointment, which may be overdue.
   | booked(Slot)
+  // It's on a trip, and is due back on this date, which may have passed.
+  | travelling(Date)
   // A visit has been given out, and hasn't been reported or handed back.
   | assigned(Visit)
   | interviewed
@@ -23,7 +26,7 @@ pub type Status =
 
 // Says whether the team still has work to do there.
 pub table Status.is_open(self) -> Bool {
-  :waiting or :booked(_) or :assigned(_) => true
+  :waiting or :booked(_) or :travelling(_) or :assigned(_)                           => true
   :in_reserve or :interviewed or :declined or :ineligible or :unable or :unreachable => false
 }
 
@@ -126,6 +129,7 @@ pub fn Household.status(self, protocol: Protocol) -> Status {
   if @reports.any(report => report.outcome is :ineligible) { return :ineligible }
   if @reports.any(report => report.outcome is :unable) { return :unable }
   if @open_visit is some(visit) { return :assigned(visit) }
+  if @governing_trip() is some(back) { return :travelling(back) }
   if @appointment() is some(slot) { return :booked(slot) }
   if @shortfall(protocol).is_none() { :unreachable } else { :waiting }
 }
@@ -196,13 +200,18 @@ pub fn Household.expected_back(self) -> Slot? {
 }
 
 // Returns the slots in which the household was found away since it last made an appointment or
-// needed another language. Only these count as attempts.
+// needed another language, and since it was due back from its trip. Only these count as attempts.
 pub fn Household.misses(self) -> List<Slot> {
   claim every time: TimeOfDay { result.any(miss => miss.time == time) == @was_away_at(time) }
 
-  answered = @latest(report => is_booking(report) or is_barrier(report))?.slot
+  answered = @latest(is_answer)?.slot
+  back = @return_date()
   @reports
-    .filter(report => is_miss(report) and (answered?.is_before(report.slot) else true))
+    .filter(
+      report => is_miss(report)
+        and (answered?.is_before(report.slot) else true)
+        and not (back is some(date) and report.slot.date < date)
+    )
     .map(report => report.slot)
 }
 
@@ -220,6 +229,23 @@ pub fn Household.appointment(self) -> Slot? {
   booking = try @latest(is_booking)
   :appointment(slot) = booking.outcome else panic("only appointments were searched")
   if @reports.all(report => report.slot.is_before(slot)) { slot } else { none }
+}
+
+// Returns when the household is due back from its latest trip, even if that's over. An appointment
+// or a language barrier in that slot or since cancels the trip, since somebody was home.
+fn Household.return_date(self) -> Date? {
+  trip = try @latest(is_trip)
+  :travelling(back) = trip.outcome else panic("only trips were searched")
+  is_cancelled = @reports.any(report => is_answer(report) and not report.slot.is_before(trip.slot))
+  if is_cancelled { none } else { back }
+}
+
+// Returns the trip's return date, unless the household has been visited on that date or since, or
+// has an appointment for then or later.
+fn Household.governing_trip(self) -> Date? {
+  back = try @return_date()
+  if @reports.any(report => report.slot.date >= back) { return none }
+  if @appointment() is some(agreed) and agreed.date >= back { none } else { back }
 }
 
 // Says whether somebody was home who needed another language, and nobody has been back since.
@@ -252,6 +278,10 @@ fn is_barrier(report: Report) -> Bool { report.outcome is :needs_language(_) }
 
 fn is_booking(report: Report) -> Bool { report.outcome is :appointment(_) }
 
+fn is_answer(report: Report) -> Bool { is_booking(report) or is_barrier(report) }
+
+fn is_trip(report: Report) -> Bool { report.outcome is :travelling(_) }
+
 fn tells_return(report: Report) -> Bool {
   report.outcome is :away(absence) and absence.back is not none
 }
@@ -270,7 +300,7 @@ spec fn Household.is_latest(self, at: Int, is_wanted: fn(Report) -> Bool) -> Boo
 pub spec fn accounts_for(report: Report, visit: Visit) -> Bool {
   match report.outcome {
     :interviewed | :declined | :ineligible | :unable => true
-    :away(_) | :appointment(_) | :needs_language(_) =>
+    :away(_) | :appointment(_) | :needs_language(_) | :travelling(_) =>
       report.interviewer == visit.interviewer and report.slot.number() >= visit.slot.number()
   }
 }

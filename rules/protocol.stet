@@ -6,7 +6,7 @@ pub type AtLeastTwo = Int where it >= 2
 
 // The survey's rules for revisits. A household is unreachable once it has been found away as often
 // as `attempts`, `times_of_day` and `days` all ask, since it last made an appointment or needed
-// another language.
+// another language, and since it was due back from any trip.
 pub data Protocol {
   // Knocking twice in one slot is one attempt.
   attempts: AtLeastTwo = 4,

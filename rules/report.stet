@@ -1,4 +1,5 @@
 // What the field program says about each visit.
+import time { Date }
 import ./slot { Slot, TimeOfDay }
 
 // The made-up number that the field program gives a household. The library never learns a name or
@@ -33,10 +34,12 @@ pub type Outcome =
   | appointment(Slot)
   // Somebody was home, but the interview has to be in this language.
   | needs_language(Language)
+  // The household is on a trip, and is due back on this date.
+  | travelling(Date)
 
 pub table Outcome.ends_the_work(self) -> Bool {
-  :interviewed or :declined or :ineligible or :unable => true
-  :away(_) or :appointment(_) or :needs_language(_)   => false
+  :interviewed or :declined or :ineligible or :unable                 => true
+  :away(_) or :appointment(_) or :needs_language(_) or :travelling(_) => false
 }
 
 pub data Report {

@@ -34,6 +34,8 @@ pub fn Rhythm.learn_from(edit self, household: Household) {
         @note(whereabouts, report.slot.time, is_home: true)
       // These can be settled without finding anybody.
       :ineligible | :unable => {}
+      // A trip says nothing about the hours that people keep.
+      :travelling(_) => {}
     }
   }
 }

@@ -95,7 +95,7 @@ fn Logbook.note(edit self, report: Report) {
   match report.outcome {
     :away(_) => page.misses.push(report.slot)
     :needs_language(_) => page.needs_ateso = true
-    :appointment(_) => {}
+    :appointment(_) | :travelling(_) => {}
     :interviewed | :declined | :ineligible | :unable => page.ending = report.outcome
   }
 }

@@ -7,12 +7,15 @@ import /rules/slot { Slot, TimeOfDay }
 import /rules/team { Interviewer }
 
 // Day 1 is Monday, 1 March 2027.
-pub fn on_day(day: Int, at: TimeOfDay) -> Slot {
-  date = time.Date { year: 2027, month: 3, day: 1 }.plus_days(day - 1) else panic("no such day")
-  Slot { date, time: at }
+pub fn date_of(day: Int) -> time.Date {
+  time.Date { year: 2027, month: 3, day: 1 }.plus_days(day - 1) else panic("no such day")
 }
 
+pub fn on_day(day: Int, at: TimeOfDay) -> Slot { Slot { date: date_of(day), time: at } }
+
 pub const away: Outcome = :away(Absence {})
+
+pub fn travelling_until(day: Int) -> Outcome { :travelling(date_of(day)) }
 
 // A report from interviewer 1.
 pub fn visited(household: Int, slot: Slot, outcome: Outcome) -> Report {

@@ -3,7 +3,7 @@ import /rules/protocol { Protocol }
 import /rules/report { HouseholdNumber, InterviewerId, Outcome, Report }
 import /rules/sample { Sample }
 import /rules/visit { Visit }
-import ./helpers { away, drawn, interviewer, on_day, visited }
+import ./helpers { away, date_of, drawn, interviewer, on_day, travelling_until, visited }
 
 const home = HouseholdNumber(1)
 const sent = on_day(2, :midday)
@@ -55,6 +55,14 @@ test "a visit that was made late ends with its report" {
   expect not village.hand_back(visit)
 }
 
+test "a trip ends an open visit as a miss does" {
+  var (village, visit) = village_with_visit()
+  trip = travelling_until(5)
+  expect village.record(visited(1, on_day(2, :morning), trip), now) == :assigned(visit)
+  expect village.record(visited(1, each(sent, now), trip), now) == :travelling(date_of(5))
+  expect not village.hand_back(visit)
+}
+
 test "a visit that was made early has to be handed back as well as reported" {
   var (village, visit) = village_with_visit()
   made = each(on_day(2, :morning), on_day(1, :evening))
@@ -77,7 +85,12 @@ test "somebody else's report ends a visit only if it ends the work there" {
     interviewer: InterviewerId(2),
   }
 
-  for outcome in [away, :needs_language("teo"), :appointment(on_day(4, :morning))] {
+  for outcome in [
+    away,
+    :needs_language("teo"),
+    :appointment(on_day(4, :morning)),
+    travelling_until(5),
+  ] {
     expect village.record(Report { ..other, outcome }, now) == :assigned(visit)
   }
 

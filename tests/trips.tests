@@ -1,0 +1,111 @@
+// A household that's on a trip is waited for, and isn't written off for being away.
+import /revisit { Village }
+import /rules/household { Status }
+import /rules/report { HouseholdNumber, Outcome, Report, Whereabouts }
+import /rules/slot { Slot, TimeOfDay }
+import ./helpers {
+  after_three_misses, away, date_of, on_day, required_misses, travelling_until, village_of_101,
+  visited,
+}
+
+fn report(edit village: Village, slot: Slot, outcome: Outcome) -> Status {
+  village.record(visited(101, slot, outcome), slot)
+}
+
+fn chances(village: Village) -> List<F64> {
+  Whereabouts.all.flat_map(place => TimeOfDay.all.map(time => village.chance_at_home(place, time)))
+}
+
+test "a trip isn't an attempt, and the village learns nothing from it" {
+  var village = after_three_misses()
+  before = chances(village)
+  expect report(edit village, on_day(2, :evening), travelling_until(4)) == :travelling(date_of(4))
+  expect chances(village) == before
+  expect village.progress().open == 1
+  expect report(edit village, on_day(4, :morning), away) == :waiting
+}
+
+test "a late report of a trip reopens an unreachable household" {
+  var village = after_three_misses()
+  now = on_day(2, :evening)
+  expect report(edit village, now, away) == :unreachable
+
+  (back, status) = each((3, Status.travelling(date_of(3))), (2, Status.waiting))
+  expect village.record(visited(101, on_day(1, :evening), travelling_until(back)), now) == status
+}
+
+test "a return date has to be later than the visit's date" {
+  var village = after_three_misses()
+  now = on_day(2, :evening)
+  _ = report(edit village, now, away)
+  saved = village.save()
+  trip = visited(101, on_day(1, each(:morning, :evening)), travelling_until(each(1, 0, -365)))
+  expect village.record(trip, now) fails :return_not_after_visit
+  expect village.save() == saved
+}
+
+test "a trip is turned away for a miss's reasons before its own" {
+  var village = village_of_101()
+  now = on_day(23, :morning)
+  trip = travelling_until(each(1, 30))
+  expect village.record(visited(999, now, trip), now) fails :not_in_sample
+  expect village.record(visited(201, now, trip), now) fails :not_released
+  expect village.record(visited(101, on_day(23, :midday), trip), now) fails :visit_in_future
+  expect village.record(visited(101, on_day(1, :evening), trip), now) fails :visit_too_old
+}
+
+test "the trip from the latest slot stands, and within a slot the last one recorded" {
+  var village = village_of_101()
+  now = on_day(2, :morning)
+  first = visited(101, now, travelling_until(7))
+  _ = village.record(first, now)
+  expect report(edit village, on_day(1, :evening), travelling_until(8)) == :travelling(date_of(7))
+  expect report(edit village, now, travelling_until(4)) == :travelling(date_of(4))
+  expect village.record(first, on_day(60, :morning)) == :travelling(date_of(4))
+}
+
+test "a trip stands until a visit on its return date or later, and only misses from then count" {
+  var village = village_of_101()
+  _ = report(edit village, on_day(1, :morning), travelling_until(3))
+  for miss in required_misses(101) {
+    expect village.record(miss, miss.slot) == :travelling(date_of(3))
+  }
+
+  for at in [TimeOfDay.morning, :midday, :afternoon] {
+    expect report(edit village, on_day(3, at), away) == :waiting
+  }
+
+  expect report(edit village, on_day(4, :morning), away) == :unreachable
+}
+
+test "a trip that was cancelled or replaced doesn't keep later misses from counting" {
+  var village = village_of_101()
+  _ = report(edit village, on_day(0, :morning), travelling_until(6))
+  correction = each(travelling_until(1), :needs_language("teo"), :appointment(on_day(1, :morning)))
+  _ = report(edit village, on_day(0, each(:morning, :evening)), correction)
+  for miss in required_misses(101) { _ = village.record(miss, miss.slot) }
+  expect village.status(HouseholdNumber(101)) == :unreachable
+}
+
+test "an answer cancels a trip from its own slot or an earlier one, whichever report came first" {
+  var village = village_of_101()
+  agreed = on_day(2, :evening)
+  (outcome, status) = each(
+    (Outcome.needs_language("teo"), Status.waiting),
+    (Outcome.appointment(agreed), Status.booked(agreed)),
+  )
+  answered = each(TimeOfDay.all)
+  reports: List<Report> = [
+    visited(101, on_day(1, :midday), travelling_until(5)),
+    visited(101, on_day(1, answered), outcome),
+  ]
+  for one in each(reports, reports.reversed()) { _ = village.record(one, on_day(1, :evening)) }
+  expect village.status(HouseholdNumber(101))
+    == if answered == :morning { Status.travelling(date_of(5)) } else { status }
+}
+
+test "a trip is kept in a save" {
+  var village = village_of_101()
+  _ = report(edit village, on_day(1, :morning), travelling_until(4))
+  expect Village.load(village.save()).status(HouseholdNumber(101)) == :travelling(date_of(4))
+}
