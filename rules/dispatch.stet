@@ -208,8 +208,9 @@ spec fn turn(purpose: Purpose) -> Int {
     :appointment => 1
     :overdue_appointment => 2
     :language_callback => 3
-    :revisit => 4
-    :first_visit => 5
+    :return_visit => 4
+    :revisit => 5
+    :first_visit => 6
   }
 }
 

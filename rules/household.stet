@@ -242,7 +242,7 @@ fn Household.return_date(self) -> Date? {
 
 // Returns the trip's return date, unless the household has been visited on that date or since, or
 // has an appointment for then or later.
-fn Household.governing_trip(self) -> Date? {
+pub fn Household.governing_trip(self) -> Date? {
   back = try @return_date()
   if @reports.any(report => report.slot.date >= back) { return none }
   if @appointment() is some(agreed) and agreed.date >= back { none } else { back }

@@ -36,7 +36,12 @@ pub fn purpose_of_visit(
   status = household.status(protocol)
   is_working_time = protocol.working_times.has(slot.time)
   if status is :booked(agreed) { return purpose_of_booking(agreed, slot, is_working_time) }
-  if status is not :waiting or not is_working_time { return none }
+  if not is_working_time { return none }
+  if status is :travelling(back) {
+    return if slot.date >= back { :return_visit } else { none }
+  }
+
+  if status is not :waiting { return none }
 
   last_visit = household.last_visit() else return :first_visit
   if not last_visit.is_before(slot) { return none }
@@ -130,6 +135,7 @@ pub spec fn is_true_purpose(purpose: Purpose, household: Household, slot: Slot) 
     :appointment => household.appointment() == slot
     :overdue_appointment => household.appointment() is some(agreed) and agreed.is_before(slot)
     :language_callback => household.appointment() is none and household.is_owed_a_speaker()
+    :return_visit => household.governing_trip() is some(back) and back <= slot.date
     :revisit => household.appointment() is none
       and not household.reports.is_empty()
       and not household.is_owed_a_speaker()

@@ -10,6 +10,8 @@ pub type Purpose =
   | overdue_appointment
   // The last interviewer found somebody home, but didn't speak their language.
   | language_callback
+  // The household is due back from a trip.
+  | return_visit
   | revisit
   | first_visit
 

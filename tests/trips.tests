@@ -1,15 +1,26 @@
 // A household that's on a trip is waited for, and isn't written off for being away.
 import /revisit { Village }
 import /rules/household { Status }
+import /rules/protocol { Protocol }
 import /rules/report { HouseholdNumber, Outcome, Report, Whereabouts }
+import /rules/sample { Sample }
 import /rules/slot { Slot, TimeOfDay }
+import /rules/team { Interviewer }
+import /rules/visit { LeftOver, Plan, Purpose }
 import ./helpers {
-  after_three_misses, away, date_of, on_day, required_misses, travelling_until, village_of_101,
-  visited,
+  after_three_misses, away, date_of, drawn, interviewer, on_day, required_misses, travelling_until,
+  village_of_101, visited,
 }
+
+const crew: List<Interviewer> = [interviewer(1, ["lug", "teo"], 9)]
+const empty = Plan { released: [], visits: [], left_over: [] }
 
 fn report(edit village: Village, slot: Slot, outcome: Outcome) -> Status {
   village.record(visited(101, slot, outcome), slot)
+}
+
+fn send_out(edit village: Village, slot: Slot) -> List<(Int, Purpose)> {
+  village.assign(slot, crew).visits.map(visit => (Int(visit.household), visit.purpose))
 }
 
 fn chances(village: Village) -> List<F64> {
@@ -22,6 +33,10 @@ test "a trip isn't an attempt, and the village learns nothing from it" {
   expect report(edit village, on_day(2, :evening), travelling_until(4)) == :travelling(date_of(4))
   expect chances(village) == before
   expect village.progress().open == 1
+
+  for at in TimeOfDay.all { expect village.assign(on_day(3, at), crew) == empty }
+  expect village.progress().verdict == :stay
+  expect send_out(edit village, on_day(4, :morning)) == [(101, :return_visit)]
   expect report(edit village, on_day(4, :morning), away) == :waiting
 }
 
@@ -102,6 +117,65 @@ test "an answer cancels a trip from its own slot or an earlier one, whichever re
   for one in each(reports, reports.reversed()) { _ = village.record(one, on_day(1, :evening)) }
   expect village.status(HouseholdNumber(101))
     == if answered == :morning { Status.travelling(date_of(5)) } else { status }
+}
+
+fn booked_and_then_travelling_until(day: Int) -> Village {
+  var village = village_of_101()
+  _ = report(edit village, on_day(1, :morning), :appointment(on_day(5, :evening)))
+  _ = report(edit village, on_day(2, :morning), travelling_until(day))
+  village
+}
+
+test "an appointment governs if it's on the return date or later" {
+  var village = booked_and_then_travelling_until(each(4, 5))
+  expect village.status(HouseholdNumber(101)) == :booked(on_day(5, :evening))
+  expect village.assign(on_day(5, :morning), crew) == empty
+  expect send_out(edit village, on_day(5, :evening)) == [(101, :appointment)]
+}
+
+test "a trip governs if it ends after the appointment's date" {
+  var village = booked_and_then_travelling_until(6)
+  expect village.status(HouseholdNumber(101)) == :travelling(date_of(6))
+  expect village.assign(on_day(5, :evening), crew) == empty
+  expect send_out(edit village, on_day(6, :morning)) == [(101, :return_visit)]
+}
+
+test "an appointment that a trip overrides doesn't send anybody out after hours" {
+  var village = booked_and_then_travelling_until(6)
+  village.set_working_times([:morning, :midday, :afternoon])
+  expect village.assign(on_day(each(5, 6, 9), :evening), crew) == empty
+}
+
+test "a return visit waits for a working time, and follows appointments and language callbacks" {
+  protocol = Protocol { working_times: [:morning, :midday, :afternoon] }
+  var village = Village(Sample { target: 4, main: drawn([101, 102, 103, 104]) }, protocol)
+  afternoon = on_day(1, :afternoon)
+  _ = village.record(visited(102, on_day(1, :morning), travelling_until(2)), on_day(1, :morning))
+  _ = village.record(visited(103, afternoon, :needs_language("teo")), afternoon)
+  _ = village.record(visited(104, afternoon, :appointment(on_day(3, :morning))), afternoon)
+
+  expect village.assign(on_day(2, :evening), crew) == empty
+  expect send_out(edit village, on_day(3, :morning))
+    == [(104, :appointment), (103, :language_callback), (102, :return_visit), (101, :first_visit)]
+}
+
+test "return visits go before revisits, in drawn order, whatever their dates" {
+  var village = Village(Sample { target: 3, main: drawn([7, 5, 3]) }, Protocol {})
+  now = on_day(1, :morning)
+  _ = village.record(visited(3, now, travelling_until(2)), now)
+  _ = village.record(visited(5, now, travelling_until(4)), now)
+  _ = village.record(visited(7, now, away), now)
+  expect send_out(edit village, on_day(4, each(TimeOfDay.all)))
+    == [(5, :return_visit), (3, :return_visit), (7, :revisit)]
+}
+
+test "a household that left while it was owed a speaker gets one when it's back" {
+  var village = village_of_101()
+  _ = report(edit village, on_day(1, :morning), :needs_language("xog"))
+  _ = report(edit village, on_day(1, :midday), travelling_until(3))
+  expect village.assign(on_day(2, :evening), crew) == empty
+  expect village.assign(on_day(3, :morning), crew).left_over
+    == [LeftOver { household: HouseholdNumber(101), purpose: :return_visit, obstacle: :no_speaker }]
 }
 
 test "a trip is kept in a save" {
