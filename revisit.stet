@@ -35,6 +35,7 @@ pub type Village {
       and @protocol.times_of_day == old @protocol.times_of_day
       and @protocol.days == old @protocol.days
       and @protocol.appointment_days == old @protocol.appointment_days
+      and @protocol.waiting_days == old @protocol.waiting_days
       and @target == old @target
   }
   claim every method except [set_working_times] { @protocol == old @protocol }

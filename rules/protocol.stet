@@ -18,9 +18,37 @@ pub data Protocol {
   working_times: List<TimeOfDay> = [:morning, :midday, :afternoon, :evening],
   // How many days ahead an appointment may be, since the team has to stay for it.
   appointment_days: Size = 7,
+  // How many days after its first visit the team will wait for a household, or none for no limit.
+  waiting_days: Size? = 7,
 }
   where times_of_day <= TimeOfDay.all.count(time => working_times.has(time)),
     "can't require more times of day than the team works"
+
+// A Protocol as it's saved. A save that doesn't give `waiting_days` has no limit, and not the
+// default one, since that's how villages were saved before there were limits.
+pub data SavedProtocol {
+  attempts: AtLeastTwo = 4,
+  times_of_day: AtLeastTwo = 3,
+  days: AtLeastOne = 2,
+  working_times: List<TimeOfDay> = [:morning, :midday, :afternoon, :evening],
+  appointment_days: Size = 7,
+  waiting_days: Size? = none,
+}
+  where times_of_day <= TimeOfDay.all.count(time => working_times.has(time)),
+    "can't require more times of day than the team works"
+
+pub Protocol is StandIn {
+  fn stand_in(self) -> SavedProtocol {
+    Protocol { attempts, times_of_day, days, working_times, appointment_days, waiting_days } = self
+    SavedProtocol { attempts, times_of_day, days, working_times, appointment_days, waiting_days }
+  }
+
+  fn from_stand_in(take saved: SavedProtocol) -> Protocol? {
+    SavedProtocol { attempts, times_of_day, days, working_times, appointment_days, waiting_days } =
+      saved
+    Protocol { attempts, times_of_day, days, working_times, appointment_days, waiting_days }
+  }
+}
 
 // What is still to be tried before a household may be closed as unreachable.
 pub data Shortfall { attempts: Int, times_of_day: Int, days: Int }

@@ -13,6 +13,7 @@ const strict = Protocol {
   days: 3,
   working_times: [:morning, :midday, :evening],
   appointment_days: 5,
+  waiting_days: none,
 }
 
 // It has a refusal, an absence, an appointment, a released batch and an open visit.
@@ -105,6 +106,21 @@ test "a save may be laid out differently, as an editor or a database would" {
 test "the saves of earlier versions are still read" {
   saved = each(without_checksum, with_checksum)
   expect Village.load(each(saved, saved.trim())).save() == busy_village(strict).save()
+}
+
+test "an earlier version's save has no limit on waiting, however it's laid out" {
+  saved = each(without_checksum, with_checksum)
+  loaded = Village.load(each(saved, json.pretty(saved), "\u{feff}" + saved))
+  expect loaded.save() == with_checksum.trim()
+}
+
+test "a save keeps its limit on waiting, and is refused if it has lost it" {
+  days = each(0, 7, 30)
+  village = busy_village(Protocol { waiting_days: days })
+  expect Village.load(each(village.save(), json.pretty(village.save()))) == village
+
+  damaged = village.save().replace(",\"waiting_days\":{days}", "")
+  expect Village.load(each(damaged, json.pretty(damaged))) fails Unreadable { .. }
 }
 
 test "a save remembers which visits have been handed back" {
