@@ -419,6 +419,7 @@ export fn Village.progress(self) -> Progress {
     verdict: @verdict(open, interviewed),
     released_batches: @released_batches,
     open,
+    deferred: @count_released(status => status is :deferred(_)),
     interviewed,
     declined: @count_released(status => status is :declined),
     ineligible: @count_released(status => status is :ineligible),

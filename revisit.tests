@@ -76,6 +76,7 @@ test "a team leaves short only when the reserves are used up" {
     verdict: :leave_short(2),
     released_batches: 3,
     open: 0,
+    deferred: 0,
     interviewed: 1,
     declined: 3,
     ineligible: 3,

@@ -1,7 +1,7 @@
 // One sampled household. Its status is worked out from its reports, by the slots that they name, so
 // phones may send them late, twice or out of order.
 import json { Json }
-import time { Date }
+import time { Date, days_between }
 import ./protocol { Protocol, Shortfall }
 import ./report { Absence, Language, Report, Whereabouts }
 import ./slot { Slot, TimeOfDay }
@@ -18,6 +18,8 @@ pub type Status =
   | travelling(Date)
   // A visit has been given out, and hasn't been reported or handed back.
   | assigned(Visit)
+  // Its appointment or its return is on this date, which is longer than the team will wait.
+  | deferred(Date)
   | interviewed
   | declined
   | ineligible
@@ -26,8 +28,9 @@ pub type Status =
 
 // Says whether the team still has work to do there.
 pub table Status.is_open(self) -> Bool {
-  :waiting or :booked(_) or :travelling(_) or :assigned(_)                           => true
-  :in_reserve or :interviewed or :declined or :ineligible or :unable or :unreachable => false
+  :waiting or :booked(_) or :travelling(_) or :assigned(_)            => true
+  :in_reserve or :deferred(_)                                         => false
+  :interviewed or :declined or :ineligible or :unable or :unreachable => false
 }
 
 pub type Household {
@@ -124,6 +127,20 @@ pub fn Household.status(self, protocol: Protocol) -> Status {
     }
   }
 
+  status = @status_with_no_limit(protocol)
+  limit = protocol.waiting_days else return status
+  date = match status {
+    :booked(agreed) => agreed.date
+    :travelling(back) => back
+    else => return status
+  }
+
+  is_too_late = @reports.any(report => days_between(report.slot.date, date) > limit)
+  if is_too_late { :deferred(date) } else { status }
+}
+
+// Visits are planned by this, so a team that's there anyway still goes to a deferred household.
+pub fn Household.status_with_no_limit(self, protocol: Protocol) -> Status {
   if @has_declined() { return :declined }
   if @reports.any(report => report.outcome is :interviewed) { return :interviewed }
   if @reports.any(report => report.outcome is :ineligible) { return :ineligible }

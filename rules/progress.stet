@@ -3,9 +3,10 @@
 pub type Verdict =
   // There are households to visit, or reserves to release.
   | stay
-  // Every released household is closed, and the target is met.
+  // Every released household is closed or deferred, and the target is met.
   | leave
-  // Every household is closed, reserves included, and the village is this many interviews short.
+  // Every household is closed or deferred, reserves included, and the village is this many
+  // interviews short.
   | leave_short(Int)
 
 // The counts are of released households.
@@ -13,6 +14,8 @@ pub data Progress {
   verdict: Verdict,
   released_batches: Size,
   open: Size,
+  // These are neither open nor closed.
+  deferred: Size,
   interviewed: Size,
   declined: Size,
   ineligible: Size,

@@ -33,7 +33,7 @@ pub fn purpose_of_visit(
 
   claim if result is some(purpose) { is_true_purpose(purpose, household, slot) }
 
-  status = household.status(protocol)
+  status = household.status_with_no_limit(protocol)
   is_working_time = protocol.working_times.has(slot.time)
   if status is :booked(agreed) { return purpose_of_booking(agreed, slot, is_working_time) }
   if not is_working_time { return none }

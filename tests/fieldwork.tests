@@ -18,6 +18,7 @@ const crew: List<Interviewer> = [interviewer(0, ["lug"], 2), interviewer(1, ["lu
 data Page {
   // Since it last made an appointment or needed another language.
   misses: List<Slot> = [],
+  first_visit: Slot? = none,
   appointment: Slot? = none,
   needs_ateso: Bool = false,
   is_out: Bool = false,
@@ -35,7 +36,18 @@ fn Logbook.is_unreachable(self, page: Page) -> Bool {
     and Set.of(page.misses.map(miss => miss.date)).size >= @protocol.days
 }
 
-fn Logbook.is_open(self, page: Page) -> Bool { page.ending is none and not @is_unreachable(page) }
+fn Logbook.is_deferred(self, page: Page) -> Bool {
+  page.ending is none
+    and not page.is_out
+    and @protocol.waiting_days is some(limit)
+    and page.first_visit is some(first)
+    and page.appointment?.date is some(date)
+    and date.day_number() > first.date.day_number() + limit
+}
+
+fn Logbook.is_open(self, page: Page) -> Bool {
+  page.ending is none and not @is_unreachable(page) and not @is_deferred(page)
+}
 
 fn Logbook.is_short(self) -> Bool {
   @pages[..@released].count(page => @is_open(page) or page.ending == :interviewed) < @target
@@ -63,7 +75,7 @@ fn Logbook.check_plan(edit self, plan: Plan, now: Slot, is_working_time: Bool) {
   for visit in plan.visits {
     number = Int(visit.household)
     page = @pages[number]
-    expect number < @released and @is_open(page) and not page.is_out
+    expect number < @released and (@is_open(page) or @is_deferred(page)) and not page.is_out
     expect not page.needs_ateso or visit.interviewer == crew[1].id
     if page.appointment is some(agreed) {
       expect (agreed.date.day_number(), Int(agreed.time)) <= (now.date.day_number(), Int(now.time))
@@ -90,6 +102,7 @@ fn Logbook.check_plan(edit self, plan: Plan, now: Slot, is_working_time: Bool) {
 fn Logbook.note(edit self, report: Report) {
   edit page = @pages[Int(report.household)]
   page.is_out = false
+  page.first_visit = page.first_visit else report.slot
   page.appointment = if report.outcome is :appointment(agreed) { agreed } else { none }
   if report.outcome is :appointment(_) | :needs_language(_) { page.misses.clear() }
   match report.outcome {
@@ -133,6 +146,7 @@ fn any_protocol(edit rng: random.Rng) -> Protocol {
     times_of_day,
     days: 1 + rng.below(3),
     working_times: TimeOfDay.all[..times_of_day + rng.below(5 - times_of_day)],
+    waiting_days: if rng.below(3) == 0 { none } else { rng.below(10) },
   }
 }
 
@@ -186,8 +200,9 @@ test "every village is finished, with all the rules kept on the way" (seed: u32)
 
       if rng.choice(sent) is some(repeat) { _ = village.record(repeat, now) }
       for number, page in logbook.pages {
-        expect (village.status(HouseholdNumber(number)) == :unreachable)
-          == logbook.is_unreachable(page)
+        status = village.status(HouseholdNumber(number))
+        expect (status == :unreachable) == logbook.is_unreachable(page)
+        expect (status is some(:deferred(_))) == logbook.is_deferred(page)
       }
 
       expect (village.progress().verdict != :stay) == logbook.may_leave()

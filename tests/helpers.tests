@@ -38,8 +38,8 @@ pub fn interviewer(id: Int, languages: [Language], visits: Size) -> Interviewer 
 }
 
 // Household 101 is the main sample, and 201 is the one reserve batch.
-pub fn village_of_101() -> Village {
-  Village(Sample { target: 1, main: drawn([101]), reserves: [drawn([201])] }, Protocol {})
+pub fn village_of_101(protocol: Protocol = Protocol {}) -> Village {
+  Village(Sample { target: 1, main: drawn([101]), reserves: [drawn([201])] }, protocol)
 }
 
 // Household 101 was away on day 1 in the morning, at midday and in the afternoon.
