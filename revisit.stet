@@ -4,7 +4,7 @@ import json { Json }
 import ./rules/checksum
 import ./rules/dispatch
 import ./rules/household { Household, Status, accounts_for }
-import ./rules/progress { Progress, Verdict }
+import ./rules/progress { Outstanding, Progress, Verdict }
 import ./rules/protocol { Protocol }
 import ./rules/report { HouseholdNumber, Report, Whereabouts }
 import ./rules/sample { DrawnTwice, Sample, is_as_drawn }
@@ -438,6 +438,20 @@ fn Village.count_released(self, is_counted: fn(Status) -> Bool) -> Size {
   @households.count(
     (_, household) => @is_released(household) and is_counted(household.status(@protocol))
   )
+}
+
+// Lists what keeps the team here, and whom a later team should look for, in their drawn order.
+export fn Village.outstanding(self) -> List<Outstanding> {
+  @households.filter_map((number, household) => {
+    status = @status_of(household)
+    if not status.is_open() and status is not :deferred(_) { return none }
+    Outstanding {
+      household: number,
+      status,
+      languages: household.languages(),
+      attempts: household.attempts(),
+    }
+  })
 }
 
 // Returns what has been learned so far: the chance, from 0 to 1, that a household which was found

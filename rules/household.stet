@@ -161,6 +161,9 @@ pub fn Household.shortfall(self, protocol: Protocol) -> Shortfall {
   protocol.shortfall(@misses())
 }
 
+// Knocking twice in one slot is one attempt.
+pub fn Household.attempts(self) -> Size { Set.of(@misses()).size }
+
 pub fn Household.has_declined(self) -> Bool { @reports.any(report => report.outcome is :declined) }
 
 pub fn Household.last_visit(self) -> Slot? { @latest(_ => true)?.slot }

@@ -1,4 +1,6 @@
 // How far a village's work has got.
+import ./household { Status }
+import ./report { HouseholdNumber, Language }
 
 pub type Verdict =
   // There are households to visit, or reserves to release.
@@ -21,4 +23,14 @@ pub data Progress {
   ineligible: Size,
   unable: Size,
   unreachable: Size,
+}
+
+// A released household that's open or deferred.
+pub data Outstanding {
+  household: HouseholdNumber,
+  status: Status,
+  // Those heard at the door, or else those that the sample listed.
+  languages: List<Language>,
+  // How many of its attempts count toward the protocol's.
+  attempts: Size,
 }

@@ -1,7 +1,7 @@
 // The team doesn't wait for a date beyond the protocol's limit, but goes if it's there anyway.
 import /revisit { Village }
 import /rules/household { Status }
-import /rules/progress { Progress }
+import /rules/progress { Outstanding, Progress }
 import /rules/protocol { Protocol }
 import /rules/report { HouseholdNumber, Outcome }
 import /rules/sample { Sample }
@@ -34,6 +34,7 @@ test "a household that's away too long is replaced, and visited if the team come
   _ = village.record(visited(201, midday, :interviewed), midday)
   expect village.progress()
     is Progress { verdict: :leave, open: 0, interviewed: 1, deferred: 1, unreachable: 0, .. }
+  expect village.outstanding().map(one => one.household) == [home]
 
   village = Village.load(village.save())
   expect village.assign(on_day(8, :evening), crew)
@@ -137,6 +138,8 @@ test "a later report replaces a mistyped return date" {
   expect report(edit village, on_day(2, :morning), :needs_language("teo")) == :waiting
   expect send_out(edit village, on_day(2, :midday)) == [(101, :language_callback)]
   expect report(edit village, on_day(2, :midday), away) == :waiting
+  expect village.outstanding()
+    == [Outstanding { household: home, status: :waiting, languages: ["teo"], attempts: 1 }]
 }
 
 test "an outcome that ends the work comes before a deferral" {

@@ -38,15 +38,18 @@ test "a trip isn't an attempt, and the village learns nothing from it" {
   expect village.progress().verdict == :stay
   expect send_out(edit village, on_day(4, :morning)) == [(101, :return_visit)]
   expect report(edit village, on_day(4, :morning), away) == :waiting
+  expect village.outstanding().map(one => (one.status, one.attempts)) == [(:waiting, 1)]
 }
 
 test "a late report of a trip reopens an unreachable household" {
   var village = after_three_misses()
   now = on_day(2, :evening)
   expect report(edit village, now, away) == :unreachable
+  expect village.outstanding() == []
 
-  (back, status) = each((3, Status.travelling(date_of(3))), (2, Status.waiting))
+  (back, status, attempts) = each((3, Status.travelling(date_of(3)), 0), (2, Status.waiting, 1))
   expect village.record(visited(101, on_day(1, :evening), travelling_until(back)), now) == status
+  expect village.outstanding().map(one => (one.status, one.attempts)) == [(status, attempts)]
 }
 
 test "a return date has to be later than the visit's date" {
