@@ -1,6 +1,7 @@
 // Runs whole villages, with reports that come late or twice and a team that changes its hours, and
 // checks the rules in NOTES.md against a logbook that's kept without any of the library's code.
 import random
+import time { Date }
 import /revisit { Village }
 import /rules/protocol { Protocol }
 import /rules/report { Absence, HouseholdNumber, Outcome, Report, Whereabouts }
@@ -8,7 +9,7 @@ import /rules/sample { DrawnHousehold, Sample }
 import /rules/slot { Slot, TimeOfDay }
 import /rules/team { Interviewer }
 import /rules/visit { Plan, Visit }
-import ./helpers { drawn, interviewer, on_day, visited }
+import ./helpers { drawn, interviewer, on_day, travelling_until, visited }
 
 const batch_size = 3
 const batch_count = 4
@@ -16,10 +17,11 @@ const crew: List<Interviewer> = [interviewer(0, ["lug"], 2), interviewer(1, ["lu
 
 // What the library has been told about one household.
 data Page {
-  // Since it last made an appointment or needed another language.
+  // Since it last made an appointment, needed another language or went on a trip.
   misses: List<Slot> = [],
   first_visit: Slot? = none,
   appointment: Slot? = none,
+  due_back: Date? = none,
   needs_ateso: Bool = false,
   is_out: Bool = false,
   ending: Outcome? = none,
@@ -41,12 +43,20 @@ fn Logbook.is_deferred(self, page: Page) -> Bool {
     and not page.is_out
     and @protocol.waiting_days is some(limit)
     and page.first_visit is some(first)
-    and page.appointment?.date is some(date)
+    and (page.appointment?.date else page.due_back) is some(date)
     and date.day_number() > first.date.day_number() + limit
 }
 
 fn Logbook.is_open(self, page: Page) -> Bool {
   page.ending is none and not @is_unreachable(page) and not @is_deferred(page)
+}
+
+// Returns each one's number and attempts.
+fn Logbook.outstanding(self) -> List<(Int, Size)> {
+  List
+    .filled_by(@released, number => number)
+    .filter(number => @is_open(@pages[number]) or @is_deferred(@pages[number]))
+    .map(number => (number, @pages[number].misses.size))
 }
 
 fn Logbook.is_short(self) -> Bool {
@@ -81,6 +91,8 @@ fn Logbook.check_plan(edit self, plan: Plan, now: Slot, is_working_time: Bool) {
       expect (agreed.date.day_number(), Int(agreed.time)) <= (now.date.day_number(), Int(now.time))
     }
 
+    expect (visit.purpose == :return_visit) == (page.due_back is some(back) and back <= now.date)
+    expect page.due_back is none or visit.purpose == :return_visit
     @pages[number].is_out = true
   }
 
@@ -104,7 +116,8 @@ fn Logbook.note(edit self, report: Report) {
   page.is_out = false
   page.first_visit = page.first_visit else report.slot
   page.appointment = if report.outcome is :appointment(agreed) { agreed } else { none }
-  if report.outcome is :appointment(_) | :needs_language(_) { page.misses.clear() }
+  page.due_back = if report.outcome is :travelling(back) { back } else { none }
+  if report.outcome is :appointment(_) | :needs_language(_) | :travelling(_) { page.misses.clear() }
   match report.outcome {
     :away(_) => page.misses.push(report.slot)
     :needs_language(_) => page.needs_ateso = true
@@ -115,13 +128,14 @@ fn Logbook.note(edit self, report: Report) {
 
 fn knock(edit rng: random.Rng, visit: Visit, day: Int) -> Report {
   time = TimeOfDay.all[rng.below(4)]
-  outcome: Outcome = match rng.below(20) {
+  outcome: Outcome = match rng.below(22) {
     0 | 1 => :interviewed
     2 => :declined
     3 => if rng.below(2) == 0 { :ineligible } else { :unable }
     4 | 5 => :appointment(on_day(day + 1 + rng.below(3), time))
     6 => :needs_language("teo")
     7..=11 => :away(Absence { whereabouts: Whereabouts.all[rng.below(3)], back: time })
+    20 | 21 => travelling_until(day + 1 + rng.below(10))
     else => :away(Absence { whereabouts: Whereabouts.all[rng.below(3)] })
   }
 
@@ -205,6 +219,8 @@ test "every village is finished, with all the rules kept on the way" (seed: u32)
         expect (status is some(:deferred(_))) == logbook.is_deferred(page)
       }
 
+      expect village.outstanding().map(one => (Int(one.household), one.attempts))
+        == logbook.outstanding()
       expect (village.progress().verdict != :stay) == logbook.may_leave()
       if logbook.may_leave() { return }
     }

@@ -9,7 +9,7 @@ import /rules/sample { DrawnHousehold, Sample }
 import /rules/slot { Slot, TimeOfDay }
 import /rules/team { Interviewer }
 import /rules/visit { Visit }
-import ./helpers { away, interviewer, on_day }
+import ./helpers { away, interviewer, on_day, travelling_until }
 
 const codes: List<Language> = ["lug", "teo", "xog"]
 
@@ -94,12 +94,13 @@ fn Field.hand_back(edit self, errand: Errand) {
 }
 
 fn any_outcome(edit rng: random.Rng, tick: Int) -> Outcome {
-  match rng.below(30) {
+  match rng.below(35) {
     0 => :declined
     1 => [Outcome.interviewed, :ineligible, :unable][rng.below(3)]
     2..=7 => :appointment(slot_at(tick + 1 + rng.below(8)))
     8..=15 => :needs_language(codes[rng.below(3)])
     16..=21 => :away(Absence { whereabouts: :fields, back: TimeOfDay.all[rng.below(4)] })
+    30..=34 => travelling_until(2 + tick / 4 + rng.below(10))
     else => away
   }
 }
