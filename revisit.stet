@@ -272,7 +272,9 @@ export fn Village.assign(edit self, slot: Slot, team: [Interviewer]) -> Plan fai
   // Nobody is sent to a household that's closed, or that somebody is already visiting.
   claim if succeeds {
     every visit in result.visits {
-      (old @households)[visit.household].status(@protocol) is :waiting | :booked(_)
+      (old @households)[visit.household].status_with_no_limit(@protocol) is :waiting
+        | :booked(_)
+        | :travelling(_)
     }
   }
 
@@ -376,7 +378,11 @@ fn Village.release_reserves(edit self) -> List<HouseholdNumber> {
 fn Village.best_yield(self, last_batch: Int) -> Size {
   claim result == @households.values().count(
     household => household.batch <= last_batch
-      and household.status(@protocol) is not :declined | :ineligible | :unable | :unreachable
+      and household.status(@protocol) is not :declined
+        | :ineligible
+        | :unable
+        | :unreachable
+        | :deferred(_)
   )
 
   @households.count(
@@ -392,7 +398,7 @@ export fn Village.progress(self) -> Progress {
   claim if result.verdict is not :stay {
     every _, household in @households {
       household.batch > @released_batches
-        or household.status(@protocol) is not :waiting | :booked(_) | :assigned(_)
+        or household.status(@protocol) is not :waiting | :booked(_) | :travelling(_) | :assigned(_)
     }
   }
 
@@ -402,7 +408,11 @@ export fn Village.progress(self) -> Progress {
   )
   claim result.open == @households.values().count(
     household => household.batch <= @released_batches
-      and household.status(@protocol) is :waiting | :booked(_) | :assigned(_)
+      and household.status(@protocol) is :waiting | :booked(_) | :travelling(_) | :assigned(_)
+  )
+  claim result.deferred == @households.values().count(
+    household => household.batch <= @released_batches
+      and household.status(@protocol) is :deferred(_)
   )
   claim (result.verdict is :leave) == (result.open == 0 and result.interviewed >= @target)
   claim if result.verdict is :leave_short(_) { @released_batches == @reserve_batches }
@@ -442,6 +452,21 @@ fn Village.count_released(self, is_counted: fn(Status) -> Bool) -> Size {
 
 // Lists what keeps the team here, and whom a later team should look for, in their drawn order.
 export fn Village.outstanding(self) -> List<Outstanding> {
+  // No released household is lost sight of, and none that's closed is listed.
+  claim every number, household in @households {
+    (any one in result { one.household == number })
+      == (household.batch <= @released_batches
+        and household.status(@protocol) is not :interviewed | :declined | :ineligible | :unable
+          | :unreachable)
+  }
+
+  claim every one in result {
+    @households.get(one.household) is some(household)
+      and one.status == household.status(@protocol)
+      and one.languages == household.languages()
+      and one.attempts == household.slots_away()
+  }
+
   @households.filter_map((number, household) => {
     status = @status_of(household)
     if not status.is_open() and status is not :deferred(_) { return none }

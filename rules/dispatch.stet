@@ -30,7 +30,7 @@ pub fn choose_visits(
   claim every visit in result.0 {
     households.get(visit.household) is some(household)
       and household.batch <= released_batches
-      and household.status(protocol) is :waiting | :booked(_)
+      and household.status_with_no_limit(protocol) is :waiting | :booked(_) | :travelling(_)
       and is_proper(visit, household, slot, team)
   }
 
@@ -98,7 +98,7 @@ fn find_due(
   claim every one in result {
     households.get(one.household) is some(household)
       and household.batch <= released_batches
-      and household.status(protocol) is :waiting | :booked(_)
+      and household.status_with_no_limit(protocol) is :waiting | :booked(_) | :travelling(_)
       and household.may_be_visited(slot)
       and timing.is_true_purpose(one.purpose, household, slot)
       and (protocol.working_times.has(slot.time) or timing.has_asked_for(household, slot))

@@ -106,7 +106,9 @@ pub fn Household.status(self, protocol: Protocol) -> Status {
   claim result is not :in_reserve
   claim if @open_visit is some(visit) { result == :assigned(visit) }
   claim if result is :assigned(visit) { @open_visit == visit }
-  claim if result is :booked(agreed) { @appointment() == agreed }
+  claim if result is :booked(agreed) { @appointment() == agreed and @governing_trip() is none }
+  claim if result is :travelling(back) { @governing_trip() == back }
+  claim if result is :waiting | :unreachable { @standing_trip() is none }
   claim if result is :waiting {
     @appointment() is none and (@is_owed_a_speaker() or not @was_tried_as_required(protocol))
   }
@@ -124,6 +126,35 @@ pub fn Household.status(self, protocol: Protocol) -> Status {
       if answer.outcome is :appointment(_) | :needs_language(_) {
         @was_away_at_two_times_after(answer.slot)
       }
+    }
+  }
+
+  // Nor is anybody written off for the days that they were known to be on a trip.
+  claim if result is :unreachable and @return_date() is some(back) {
+    @was_away_at_two_times_from(back)
+  }
+
+  // It's deferred exactly when the date that governs is beyond the limit.
+  claim if result is :deferred(date) {
+    @awaited_date() == date and @is_beyond_limit(date, protocol)
+  }
+
+  claim if result is :booked(_) | :travelling(_) {
+    @awaited_date() is some(date) and not @is_beyond_limit(date, protocol)
+  }
+
+  // The limit changes no other status.
+  claim if result is :deferred(_) {
+    @status_with_no_limit(protocol) is :booked(_) | :travelling(_)
+  } else {
+    @status_with_no_limit(protocol) == result
+  }
+
+  // Nobody is given up on for a date that wasn't reported, however hard they are to find.
+  claim if result is :deferred(date) {
+    any report in @reports {
+      report.outcome == :travelling(date)
+        or (report.outcome is :appointment(agreed) and agreed.date == date)
     }
   }
 
@@ -162,7 +193,11 @@ pub fn Household.shortfall(self, protocol: Protocol) -> Shortfall {
 }
 
 // Knocking twice in one slot is one attempt.
-pub fn Household.attempts(self) -> Size { Set.of(@misses()).size }
+pub fn Household.attempts(self) -> Size {
+  claim result == @slots_away()
+
+  Set.of(@misses()).size
+}
 
 pub fn Household.has_declined(self) -> Bool { @reports.any(report => report.outcome is :declined) }
 
@@ -254,6 +289,13 @@ pub fn Household.appointment(self) -> Slot? {
 // Returns when the household is due back from its latest trip, even if that's over. An appointment
 // or a language barrier in that slot or since cancels the trip, since somebody was home.
 fn Household.return_date(self) -> Date? {
+  claim if not @reports.any(is_trip) { result is none }
+  claim every at, trip in @reports {
+    if trip.outcome is :travelling(back) and @is_latest(at, is_trip) {
+      result == if @has_answered_since(trip.slot) { none } else { back }
+    }
+  }
+
   trip = try @latest(is_trip)
   :travelling(back) = trip.outcome else panic("only trips were searched")
   is_cancelled = @reports.any(report => is_answer(report) and not report.slot.is_before(trip.slot))
@@ -263,6 +305,12 @@ fn Household.return_date(self) -> Date? {
 // Returns the trip's return date, unless the household has been visited on that date or since, or
 // has an appointment for then or later.
 pub fn Household.governing_trip(self) -> Date? {
+  claim result is none or result == @standing_trip()
+  claim if @standing_trip() is some(back) {
+    (result is none)
+      == (@appointment() is some(agreed) and back.day_number() <= agreed.date.day_number())
+  }
+
   back = try @return_date()
   if @reports.any(report => report.slot.date >= back) { return none }
   if @appointment() is some(agreed) and agreed.date >= back { none } else { back }
@@ -332,6 +380,35 @@ pub spec fn Household.may_be_visited(self, slot: Slot) -> Bool {
   })
     and @open_visit is none
     and if @appointment() is some(agreed) { not slot.is_before(agreed) }
+    and if @standing_trip() is some(back) { back.day_number() <= slot.date.day_number() }
+}
+
+// The return date of its trip, unless that's cancelled, or it has been visited on that date or
+// since.
+pub spec fn Household.standing_trip(self) -> Date? {
+  opaque
+  back = @return_date() else return none
+  if every report in @reports { report.slot.date.day_number() < back.day_number() } {
+    back
+  } else {
+    none
+  }
+}
+
+// The date of the trip or the appointment that governs.
+spec fn Household.awaited_date(self) -> Date? { @governing_trip() else @appointment()?.date }
+
+// The date is more days after the earliest visit than the team will wait.
+spec fn Household.is_beyond_limit(self, date: Date, protocol: Protocol) -> Bool {
+  protocol.waiting_days is some(limit)
+    and @reports.map(report => report.slot.date.day_number()).min() is some(earliest)
+    and date.day_number() > earliest + limit
+}
+
+spec fn Household.has_answered_since(self, slot: Slot) -> Bool {
+  any answer in @reports {
+    answer.outcome is :appointment(_) | :needs_language(_) and slot.number() <= answer.slot.number()
+  }
 }
 
 pub spec fn Household.was_tried_as_required(self, protocol: Protocol) -> Bool {
@@ -349,16 +426,20 @@ pub spec fn Household.is_owed_a_speaker(self) -> Bool {
   }
 }
 
-// The report is a miss, in a later slot than every appointment was made or language was needed.
+// The report is a miss, in a later slot than every appointment was made or language was needed,
+// and not before the return date of a trip that wasn't cancelled.
 spec fn Household.counts(self, report: Report) -> Bool {
-  report.outcome is :away(_) and every answer in @reports {
-    if answer.outcome is :appointment(_) | :needs_language(_) {
-      answer.slot.number() < report.slot.number()
+  report.outcome is :away(_)
+    and (if @return_date() is some(back) { back.day_number() <= report.slot.date.day_number() })
+    and every answer in @reports {
+      if answer.outcome is :appointment(_) | :needs_language(_) {
+        answer.slot.number() < report.slot.number()
+      }
     }
-  }
 }
 
-spec fn Household.slots_away(self) -> Int {
+pub spec fn Household.slots_away(self) -> Int {
+  opaque
   Set.of(@reports.filter(report => @counts(report)).map(report => report.slot)).size
 }
 
@@ -389,6 +470,18 @@ spec fn Household.was_away_at_two_times_after(self, slot: Slot) -> Bool {
         and second.outcome is :away(_)
         and slot.is_before(first.slot)
         and slot.is_before(second.slot)
+        and first.slot.time != second.slot.time
+    }
+  }
+}
+
+spec fn Household.was_away_at_two_times_from(self, date: Date) -> Bool {
+  any first in @reports {
+    any second in @reports {
+      first.outcome is :away(_)
+        and second.outcome is :away(_)
+        and date <= first.slot.date
+        and date <= second.slot.date
         and first.slot.time != second.slot.time
     }
   }

@@ -20,7 +20,10 @@ pub fn purpose_of_visit(
   rhythm: Rhythm,
 ) -> Purpose? {
   claim if result is not none { household.may_be_visited(slot) }
-  claim if result is not none { household.status(protocol) is :waiting | :booked(_) }
+  claim if result is not none {
+    household.status_with_no_limit(protocol) is :waiting | :booked(_) | :travelling(_)
+  }
+
   claim if household.status(protocol) == :booked(slot) { result == :appointment }
   claim if household.status(protocol) is :waiting and household.reports.is_empty() {
     (result == :first_visit) == protocol.working_times.has(slot.time)
@@ -111,18 +114,27 @@ fn purpose_of_booking(agreed: Slot, slot: Slot, is_working_time: Bool) -> Purpos
   }
 }
 
-// The household's standing appointment is for this time of day, and is due now or overdue.
+// The household's standing appointment governs, is for this time of day, and is due now or overdue.
 pub spec fn has_asked_for(household: Household, slot: Slot) -> Bool {
+  opaque
   household.appointment() is some(agreed)
+    and household.governing_trip() is none
     and agreed.time == slot.time
     and not slot.is_before(agreed)
 }
 
+// The household's standing trip governs, and its return date has come.
+spec fn is_due_back(household: Household, slot: Slot) -> Bool {
+  household.governing_trip() is some(back) and back.day_number() <= slot.date.day_number()
+}
+
 // These visits never wait for a better time: an appointment at its time of day, and in the working
-// times a first visit and a language callback.
+// times a first visit, a language callback and a return visit. Being deferred makes no difference.
 pub spec fn is_owed_this_slot(household: Household, slot: Slot, protocol: Protocol) -> Bool {
+  opaque
   match household.status(protocol) {
-    :booked(_) => has_asked_for(household, slot)
+    :booked(_) | :travelling(_) | :deferred(_) => has_asked_for(household, slot)
+      or (protocol.working_times.has(slot.time) and is_due_back(household, slot))
     :waiting => protocol.working_times.has(slot.time)
       and (household.reports.is_empty() or household.is_owed_a_speaker())
       and every report in household.reports { report.slot.is_before(slot) }
@@ -131,11 +143,12 @@ pub spec fn is_owed_this_slot(household: Household, slot: Slot, protocol: Protoc
 }
 
 pub spec fn is_true_purpose(purpose: Purpose, household: Household, slot: Slot) -> Bool {
-  match purpose {
+  opaque
+  (purpose is :return_visit or household.governing_trip() is none) and match purpose {
     :appointment => household.appointment() == slot
     :overdue_appointment => household.appointment() is some(agreed) and agreed.is_before(slot)
     :language_callback => household.appointment() is none and household.is_owed_a_speaker()
-    :return_visit => household.governing_trip() is some(back) and back <= slot.date
+    :return_visit => is_due_back(household, slot)
     :revisit => household.appointment() is none
       and not household.reports.is_empty()
       and not household.is_owed_a_speaker()
