@@ -31,6 +31,47 @@ fn an_appointment_comes_back_as_the_status() {
 }
 
 #[test]
+fn a_trip_is_waited_for_or_deferred_and_listed_as_outstanding() {
+    let (mut village, now) = (small_village(), march(1, TimeOfDay::Morning));
+    let date = |day| TimeDate { day, ..now.date };
+    let mut travel = |household, day| {
+        village.record(&report(household, now, Outcome::Travelling(date(day))), &now)
+    };
+    assert!(matches!(travel(1, 1), Err(stet::Error::Failed(BadReport::ReturnNotAfterVisit))));
+    assert!(matches!(travel(1, 32), Err(stet::Error::Call(_))));
+    assert_eq!(travel(1, 8).unwrap(), Status::Travelling(date(8)));
+    assert_eq!(travel(2, 9).unwrap(), Status::Deferred(date(9)));
+    assert_eq!(village.progress().unwrap().deferred, 1);
+
+    let listed = |number, status| Outstanding {
+        household: HouseholdNumber(number),
+        status,
+        languages: vec![],
+        attempts: 0,
+    };
+    assert_eq!(
+        village.outstanding().unwrap(),
+        [listed(1, Status::Travelling(date(8))), listed(2, Status::Deferred(date(9)))]
+    );
+
+    let plan = village.assign(&march(9, TimeOfDay::Morning), &team(1)).unwrap();
+    assert_eq!(plan.visits[0].purpose, Purpose::ReturnVisit);
+}
+
+#[test]
+fn the_limit_on_waiting_is_a_week_unless_the_protocol_has_none() {
+    assert_eq!(Protocol::default().waiting_days, Some(7));
+    let protocol = Protocol { waiting_days: None, ..Protocol::default() };
+    let saved = Village::new(&small_sample(), &protocol).unwrap().save().unwrap();
+
+    let now = march(1, TimeOfDay::Morning);
+    let back = TimeDate { year: 2028, ..now.date };
+    let status =
+        Village::load(&saved).unwrap().record(&report(1, now, Outcome::Travelling(back)), &now);
+    assert_eq!(status.unwrap(), Status::Travelling(back));
+}
+
+#[test]
 fn a_visit_is_handed_back_only_once() {
     let (mut village, now, team) = (small_village(), march(1, TimeOfDay::Morning), team(1));
     let first = village.assign(&now, &team).unwrap().visits[0];

@@ -57,6 +57,28 @@ fn a_town_of_ten_thousand_households_is_surveyed_whole() {
     assert_nobody_is_missed(&village, &residents, 7_000 + 50 * progress.released_batches);
 }
 
+#[test]
+fn a_town_that_is_all_travelling_is_listed_and_planned_whole() {
+    let sample = Residents::new(20_000).sample(1, 20_000, 1);
+    let mut village = Village::new(&sample, &Protocol::default()).unwrap();
+    let date = |day| TimeDate { year: 2027, month: 3, day };
+    let morning = |day| Slot { date: date(day), time: TimeOfDay::Morning };
+    let (slot, interviewer) = (morning(1), InterviewerId(0));
+    for n in 0..20_000 {
+        // Half are due back by the 8th, and half after it.
+        let (household, outcome) = (HouseholdNumber(n), Outcome::Travelling(date(2 + n % 14)));
+        village.record(&Report { household, interviewer, slot, outcome }, &slot).unwrap();
+    }
+
+    let mut village = Village::load(&village.save().unwrap()).unwrap();
+    let progress = village.progress().unwrap();
+    assert_eq!((progress.open, progress.deferred), (10_003, 9_997));
+    assert!(village.outstanding().unwrap().iter().map(|one| one.household.0).eq(0..20_000));
+
+    let plan = village.assign(&morning(15), &team(400)).unwrap();
+    assert_eq!((plan.visits.len(), plan.left_over.len()), (1_600, 18_400));
+}
+
 /// Plans one slot for 20,000 households and 400 interviewers, which should take well under 0.1 s.
 fn plan_in_time(languages: impl Fn(i64) -> Vec<String>) -> Plan {
     let drawn = |n| DrawnHousehold { number: HouseholdNumber(n), languages: languages(n) };
