@@ -188,6 +188,7 @@ pub fn Household.shortfall(self, protocol: Protocol) -> Shortfall {
   claim result.days == max(protocol.days - @days_away(), 0)
 
   spec away = @reports.filter(report => @counts(report))
+  prove @misses() == away.map(report => report.slot)
   prove @misses().map(miss => miss.date) == away.map(report => report.slot.date)
   protocol.shortfall(@misses())
 }
@@ -289,9 +290,10 @@ pub fn Household.appointment(self) -> Slot? {
 // Returns when the household is due back from its latest trip, even if that's over. An appointment
 // or a language barrier in that slot or since cancels the trip, since somebody was home.
 fn Household.return_date(self) -> Date? {
-  claim if not @reports.any(is_trip) { result is none }
+  claim if not @reports.any(report => report.outcome is :travelling(_)) { result is none }
   claim every at, trip in @reports {
-    if trip.outcome is :travelling(back) and @is_latest(at, is_trip) {
+    if trip.outcome is :travelling(back)
+        and @is_latest(at, report => report.outcome is :travelling(_)) {
       result == if @has_answered_since(trip.slot) { none } else { back }
     }
   }
