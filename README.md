@@ -40,13 +40,14 @@ A *slot* is a local date and one of four times of day: morning, midday, afternoo
 
 | Call on `Village` | What it does |
 |-|-|
-| `new(sample, protocol)` | Starts a village from its target, main sample and reserve batches. The protocol sets the required attempts, and the times of day that the team works. |
+| `new(sample, protocol)` | Starts a village from its target, main sample and reserve batches. The protocol sets the required attempts, the times of day that the team works, and how many days it will wait for a household. |
 | `set_working_times(times)` | Replaces the times of day that the team works, by which revisits are timed. It's refused if they cover fewer different times of day than the protocol requires. |
 | `assign(slot, team)` | Releases any reserves that are needed, and gives out visits. It also lists households that were due but had no speaker or no room. |
-| `record(report, now)` | Takes a visit's outcome. Reports may come late, twice or out of order. A new miss, appointment or language barrier is turned away if it's dated more than 21 days before `now`. |
+| `record(report, now)` | Takes a visit's outcome. Reports may come late, twice or out of order. A new miss, trip, appointment or language barrier is turned away if it's dated more than 21 days before `now`. |
 | `hand_back(visit)` | Takes back a visit that wasn't made, given just as `assign` returned it. It may come late or twice. |
-| `status(household)` | Says where one household stands, with its appointment or open visit. |
-| `progress()` | Counts the outcomes, and says `Stay`, `Leave` or `LeaveShort`. |
+| `status(household)` | Says where one household stands, with its appointment, date or open visit. |
+| `progress()` | Counts the outcomes, with deferred households apart, and says `Stay`, `Leave` or `LeaveShort`. |
+| `outstanding()` | Lists the released households that are open or deferred, in drawn order, each with its status, its languages and how many of its attempts count. |
 | `chance_at_home(whereabouts, time)` | Shows what has been learned about the fields and the market. |
 | `save()`, `load(text)` | Turn the village into JSON with a checksum, and back. |
 
@@ -57,18 +58,28 @@ The field program has five duties:
 - **Drop a visit from an interviewer's list once its household is no longer `Assigned` that visit,** as when a refusal comes in from somebody else.
 - **Keep one copy of each village, and store `save()` after each change.** An older copy doesn't know who has declined since.
 
+## Trips, and how long the team waits
+Report `Outcome::Travelling(date)` for a household that's away until a later date. It's then `Travelling`, its misses before that date don't count, and from that date on it's due a return visit. An appointment or a language barrier, in the same slot or a later one, cancels the trip.
+
+**A mistyped return date can't be noticed,** as long as it's later than the visit, since a trip may be of any length. **A later report replaces it:** report the trip again with the right date, from the same slot or a later one. A miss doesn't correct it, and nobody is sent there before the mistyped date, so look over the dates in `outstanding()`.
+
+The protocol's `waiting_days` is `Some(7)` by default, and `None` for no limit. It can't be changed, and a village that was saved before there were limits has none. A household is `Deferred` if its appointment or return is more than that many days after its earliest recorded visit. It then doesn't keep the team or hold back reserves, but a team that's still there, or comes back, is sent to it as usual. `Deferred` gives only the date, so the field program has to remember the time of an appointment that's outside the working times.
+
 ## What's proved
 These hold for every input, in calls that return. They rely on the standard library working as it says.
 - **Refusals.** A refusal from a sampled household is always accepted and never forgotten, and that household is never given out again.
-- **Reports.** Any other report is accepted exactly when its household is released, it isn't dated in the future, it's at most 21 days old (unless it ends the work or repeats a recorded one), and any appointment is after the visit and within the protocol's limit. It's kept as it was sent, and changes no other household. If reports disagree, `declined` wins, then `interviewed`, `ineligible` and `unable`.
-- **Unreachable.** A household is unreachable only after it was found away in as many slots, at as many times of day and on as many dates as the protocol requires, all later than the latest recorded visit at which it made an appointment or needed another language. It never is while it has a standing appointment or an open visit.
-- **Working times.** New ones are accepted exactly when they cover the required number of times of day. They change no status, report, appointment or open visit, and no call changes the rest of the protocol. Outside the working times, a household is given out or listed as left over only if its standing appointment, due or overdue, is for that time of day.
-- **Reserves.** Every household stays in the batch that it was drawn in. Batches are released whole and in order, each only if the target is out of reach without it, and `assign` releases all that are needed. Nobody is sent to an unreleased household.
-- **Leaving.** A team is told to leave only when no released household is open, and either the target is met or every batch has been released. It isn't told to stay once every batch is released and closed.
+- **Reports.** Any other report is accepted exactly when its household is released, it isn't dated in the future, it's at most 21 days old (unless it ends the work or repeats a recorded one), any appointment is after the visit and at most `appointment_days` ahead, and any return date is later than the visit's date. It's kept as it was sent, and changes no other household. If reports disagree, `declined` wins, then `interviewed`, `ineligible` and `unable`.
+- **Unreachable.** A household is unreachable only after it was found away in as many slots, at as many times of day and on as many dates as the protocol requires, all later than the latest recorded visit at which it made an appointment or needed another language, and none before the return date of its trip, unless that was cancelled. It never is while it has a standing appointment, a standing trip or an open visit.
+- **Working times.** New ones are accepted exactly when they cover the required number of times of day. They change no status, report, appointment or open visit, and no call changes the rest of the protocol. Outside the working times, a household is given out or listed as left over only if its standing appointment, due or overdue, is for that time of day, and no trip overrides it.
+- **Reserves.** Every household stays in the batch that it was drawn in. Batches are released whole and in order, each only if the target is out of reach without it and without the deferred households, and `assign` releases all that are needed. Nobody is sent to an unreleased household.
+- **Leaving.** A team is told to leave only when no released household is open, and either the target is met or every batch has been released. It isn't told to stay once every batch is released, and every household is closed or deferred.
 - **Languages.** A household's languages are those that the sample listed, until the latest one heard at the door replaces them. If any is known, its interviewer speaks one of them.
 - **Appointments.** The appointment made last stands until the household is visited in that slot or later, and the household isn't given out before it. Slots are ordered by the calendar.
+- **Trips.** A household's trip is the one from the latest slot, and within a slot the last recorded. An appointment or a language barrier in that slot or a later one cancels it. Otherwise it stands until the household is visited on the return date or later, and the household isn't given out before that date. If an appointment stands too, the later date governs, and on a tie the appointment.
+- **Deferring.** Unless its work has ended or a visit is open, a household is deferred exactly when the appointment or trip that governs is more than `waiting_days` after its earliest recorded visit. The date is one that was reported for it. The limit changes no other status.
+- **Outstanding.** A released household is listed exactly when it isn't interviewed, declined, ineligible, unable or unreachable, and no other is listed. Each has its status, its languages and the number of slots with a miss that counts.
 - **Open visits.** A household is never given to two interviewers in one plan, or given out while it's closed or has an open visit. A visit ends exactly when that very visit is handed back, its interviewer reports for its slot or a later one, or anybody's report ends the work there. Repeating a hand-back never ends a later visit, even one by the same interviewer in the same slot.
-- **Order.** A plan lists its visits as appointments, overdue appointments, language callbacks, revisits and then first visits. No revisit is given out before the time that neighbors gave last. A released household whose appointment for that time of day is due or overdue either gets a visit or is listed as left over. In the working times, so does one that's due its first visit or a language callback.
+- **Order.** A plan lists its visits as appointments, overdue appointments, language callbacks, return visits, revisits and then first visits. No revisit is given out before the time that neighbors gave last. A released household whose governing appointment for that time of day is due or overdue either gets a visit or is listed as left over. In the working times, so does one that's due its first visit, a language callback or a return visit. That holds for deferred households too.
 - **Saves.** `load` reads what `save` wrote as the same village, in the same drawn order.
 
 The proofs stop at the library's calls. They take the reports, the time and the team as the field program gives them, and can't see whether it does its five duties. The 21-day limit catches a wrong year, but smaller slips can't be noticed: a miss that's misdated within it counts as an attempt on that date. A call with a date that doesn't exist is rejected before it begins, even if it reports a refusal, and has to be made again.
@@ -77,21 +88,23 @@ The proofs stop at the library's calls. They take the reports, the time and the 
 - That `new` accepts every sample without repeats, and holds just its households, in their drawn order.
 - That a household is left over only if there's no speaker or no room for it, who gets a visit when there isn't room for all, that nobody gets more visits than they have room for, and the reason given for a household that's left over.
 - That revisits do come due, as do overdue appointments at other times of day, and that a village gets finished, even if its working times change.
+- That a deferred household is planned in every other way as it would be with no limit, and that return visits and `outstanding` are in drawn order, with nobody listed twice.
+- That the village learns nothing from a trip.
 - The learning and the timing of revisits, including that the last one is kept for the time that neighbors gave. Their weights are judgment, and have been tried only on made-up villages.
-- The reason given for a bad report, the counts in `progress` other than `open` and `interviewed`, and the crossing to Rust.
-- Refusing damaged saves, and reading those that are older or laid out differently.
+- The reason given for a bad report, the counts in `progress` other than `open`, `deferred` and `interviewed`, and the crossing to Rust.
+- Refusing damaged saves, and reading those that are older or laid out differently, including that an older one has no limit on waiting.
 
 ## What's checked as it runs
 - `load` checks a save's checksum, which catches accidents and not forgery. A save without one, as earlier versions wrote, is checked for missing fields and for some contradictions, but a lost open visit, report or household can't be noticed in it.
-- Five assumptions inside the library are checked, as are three counters against overflow, and a call would be aborted if one failed.
+- Six assumptions inside the library are checked, as are three counters against overflow, and a call would be aborted if one failed.
 
-The largest tests survey a town of 10,000 households with 200 interviewers, which takes under a second, and plan one slot for 20,000 in each mix of languages. Each batch that's released costs a pass over the sample, so releasing 10,000 batches at once takes a second or two.
+The largest tests survey a town of 10,000 households with 200 interviewers, which takes under a second, and plan one slot for 20,000 in each mix of languages, and for 20,000 that were all travelling. Each batch that's released costs a pass over the sample, so releasing 10,000 batches at once takes a second or two.
 
 ## Where things are
 | Path | What it has |
 |-|-|
 | revisit.stet | The village, and every call |
 | rules/ | Household status, the protocol, learning, timing, pairing by language and the checksum |
-| tests/ | Tests through the calls. fieldwork.tests and mishaps.tests run random villages against separate logbooks, and saves/ has a save in each form that must still load |
+| tests/ | Tests through the calls. fieldwork.tests and mishaps.tests run random villages against separate logbooks, waiting_model.tests checks trips and deferral against a plain model, and saves/ has a save in each form that must still load |
 | hosts/rust/ | The Rust caller and its tests, which test/hosts.sh runs |
 | NOTES.md | The rules that must always hold, and those that the spec left to us |
