@@ -189,7 +189,6 @@ pub fn Household.shortfall(self, protocol: Protocol) -> Shortfall {
 
   spec away = @reports.filter(report => @counts(report))
   prove @misses() == away.map(report => report.slot)
-  prove @misses().map(miss => miss.date) == away.map(report => report.slot.date)
   protocol.shortfall(@misses())
 }
 
