@@ -1,7 +1,7 @@
 # Notes
 
 ## Open questions
-- Should the wait be counted from the first time that a household names a date? It's counted from its earliest recorded visit, as the ticket says, and that may have been a miss. So a household that's missed on the 1st, and first found on the morning of the 9th, is deferred at once if it asks for that same evening. A reserve may then be released, or the team told to leave, hours before the appointment. That falls on those who are hard to find, though only through a date that they gave.
+- Should a refusal that was entered by mistake be withdrawable? The ticket on withdrawals makes no exception for refusals, but SPEC.md says that a household that declines is never visited again, and the library can't tell a mistaken refusal from a real one. So a household's only refusal can't be withdrawn. The cost is that a refusal filed under a neighbor's number still closes that neighbor for good, and stops any interview there from counting. Allowing it means changing rule 1.
 
 ## Rules that must always hold
 1. A household that declines is never visited again.
@@ -15,14 +15,19 @@
 9. No household is given out before the return date of its standing trip, or closed as unreachable for misses before the return date of its trip, unless that was cancelled.
 10. A household is deferred only for a reported date beyond the limit, never for being hard to find.
 11. Every released household is either outstanding, or closed as interviewed, declined, ineligible, unable or unreachable, and never both.
+12. A report that has been withdrawn counts for nothing, unless it's sent again.
+13. A withdrawal removes that one report and no other, and never takes back a released batch.
 
 ## Other rules
 - Each village is given a protocol. The default is four attempts, at three times of day, on two days, and a wait of at most 7 days. Only its working times can be changed afterward. They may be listed in any order, and a repeat counts once.
 - Only `away` counts as an attempt, and at most once in a slot. An appointment or a language barrier starts the count again: only misses in later slots than the latest such visit count, in whatever order the reports arrive. Unless the household's trip is cancelled, misses dated before its return date don't count either, even once it's over.
 - Timing looks only at those of a household's own misses that count. The village's learning, and what neighbors said, come from every report, but a trip teaches it nothing.
-- If reports disagree, `declined` wins, then `interviewed`, `ineligible` and `unable`. None of those can be withdrawn, but a refusal after an interview withdraws consent, so the interview stops counting toward the target. A late report can reopen an unreachable household, and so can loading a save from a build that counted every miss.
+- If reports disagree, `declined` wins, then `interviewed`, `ineligible` and `unable`. No later report undoes one of those, but a refusal after an interview takes back consent, so the interview stops counting toward the target. A late report can reopen an unreachable household, and so can loading a save from a build that counted every miss.
 - A refusal is accepted even if it's misdated (with a date that exists) or its household is still in reserve. Any other report is turned away if it's dated after `now`, or its household hasn't been released.
 - A miss, a trip, an appointment or a language barrier is turned away as `visit_too_old` if it's dated more than 21 days before `now`, by dates alone, unless it's an exact repeat of a recorded report. That reason comes after `not_in_sample` and `not_released`, and before those about appointments and return dates. A report that's already in a save stands, whatever its date.
+- A report of any age can be withdrawn, given just as it was recorded. Everything is then worked out from the reports that remain, in the order that they were recorded. If it's sent again it's a new report, so it's recorded last, and may be too old.
+- A withdrawal is turned away as `not_in_sample`, `no_such_report` or `only_refusal`, in that order. A refusal can be withdrawn only while the household has another. That holds even if it's closed by some other report, since that one could be withdrawn next.
+- A withdrawal neither ends an open visit nor reopens one that has ended. The household may be given out again in the same slot, and a hand-back of the earlier visit doesn't end the new one.
 - An appointment is for a later slot than its visit, and at most `appointment_days` ahead (7 by default). For "come back in an hour", the interviewer keeps the visit and reports it afterward.
 - An appointment beyond that limit is turned away, so the team has to agree on an earlier date or report `unable`. If the visit is handed back instead, the household is given out again at once. A household may make any number of appointments.
 - The appointment made last stands until the household is visited in that slot or later. A missed one is offered again at the same time of day, and after two days at any working time.
@@ -30,7 +35,7 @@
 - A household's trip is the one reported from the latest slot. An earlier one has no more effect, even if its return date was later. An appointment made, or a language barrier met, in the trip's slot or a later one cancels it. Otherwise it stands until the household is visited on the return date or later.
 - While its trip stands, a household is `travelling`, which is open. From the return date on, it's due a return visit at any working time, even if it was owed a language callback when it left.
 - If an appointment and a trip both stand, only the one with the later date governs, and on a tie the appointment.
-- A household is `deferred` if the appointment or trip that governs is for more than `waiting_days` after its earliest recorded visit, by dates alone. An outcome that ends the work, or an open visit, comes first. The limit is 0 or more, or there's none, as in every village that was saved before there were limits.
+- A household is `deferred` if the appointment or trip that governs is for more than `waiting_days` after its earliest recorded visit, even a miss, by dates alone. An outcome that ends the work, or an open visit, comes first. The limit is 0 or more, or there's none, as in every village that was saved before there were limits.
 - A deferred household isn't open, so it doesn't keep the team, and isn't counted on when reserves are considered. It's still given out or listed as left over just as it would be with no limit, and later reports decide its status afresh.
 - The outstanding households are the released ones that are open or deferred, in drawn order.
 - Outside the working times, a plan has only households whose governing appointment, due now or overdue, is for that time of day. No other is given out or listed as left over, but reserves are still released.
