@@ -56,7 +56,7 @@ pub type Village {
     }
   }
   // Nothing but a report counts as an attempt, and nobody joins the sample.
-  claim every method except [record] {
+  claim every method except [record, withdraw] {
     every number, before in old @households { @households.get(number)?.reports == before.reports }
   }
   claim every method { @households.keys() == (old @households).keys() }
@@ -231,6 +231,35 @@ fn Village.fault_in(self, report: Report, now: Slot) -> BadReport? {
 
   limit = @protocol.appointment_days
   if agreed.days_since(report.slot) > limit { :appointment_too_far_ahead(limit) } else { none }
+}
+
+// Why a report wasn't withdrawn.
+pub type BadWithdrawal = not_in_sample | no_such_report | only_refusal
+
+BadWithdrawal is Shown {
+  fn text(self) -> Text {
+    match self {
+      :not_in_sample => "that household isn't in this village's sample"
+      :no_such_report => "that household has no such report"
+      :only_refusal => "a household's only refusal can't be withdrawn"
+    }
+  }
+}
+
+// Takes back a report that was entered by mistake, given just as it was recorded, and returns the
+// household's new status. It ends no visit and reopens none, and released batches stay released.
+// If the report is sent again, it's taken for a new one.
+export fn Village.withdraw(edit self, report: Report) -> Status fails BadWithdrawal {
+  household = @households.get(report.household) else fail :not_in_sample
+  if not household.reports.has(report) { fail :no_such_report }
+
+  // We can't tell a mistaken refusal from a real one, and nobody who declined may be visited again.
+  if report.outcome is :declined and not household.has_declined_apart_from(report) {
+    fail :only_refusal
+  }
+
+  @households[report.household].withdraw(report)
+  @status_of(@households[report.household])
 }
 
 // Returns none if the household isn't in the sample.

@@ -75,6 +75,8 @@ fn settles(report: Report, visit: Visit) -> Bool {
     or (report.interviewer == visit.interviewer and not report.slot.is_before(visit.slot))
 }
 
+pub fn Household.withdraw(edit self, report: Report) { @reports.retain(kept => kept != report) }
+
 pub fn Household.assign(edit self, visit: Visit) {
   proved require @may_be_visited(visit.slot) and visit.earlier_hand_backs == @hand_backs
 
@@ -200,6 +202,10 @@ pub fn Household.attempts(self) -> Size {
 }
 
 pub fn Household.has_declined(self) -> Bool { @reports.any(report => report.outcome is :declined) }
+
+pub fn Household.has_declined_apart_from(self, report: Report) -> Bool {
+  @reports.any(other => other.outcome is :declined and other != report)
+}
 
 pub fn Household.last_visit(self) -> Slot? { @latest(_ => true)?.slot }
 
