@@ -39,6 +39,7 @@ pub type Household {
   pub readonly listed_languages: List<Language>,
   pub readonly reports: List<Report>,
   pub readonly open_visit: Visit? = none,
+  // A withdrawal while no visit is open counts as one too.
   pub readonly hand_backs: Size = 0,
 }
   claim if @open_visit is some(visit) { visit.earlier_hand_backs == @hand_backs }
@@ -75,7 +76,14 @@ fn settles(report: Report, visit: Visit) -> Bool {
     or (report.interviewer == visit.interviewer and not report.slot.is_before(visit.slot))
 }
 
-pub fn Household.withdraw(edit self, report: Report) { @reports.retain(kept => kept != report) }
+pub fn Household.withdraw(edit self, report: Report) {
+  @reports.retain(kept => kept != report)
+
+  // The household may now be given out again in the slot of a visit that has ended. This tells the
+  // two visits apart, or a late hand-back of the first would end the second. While a visit is open
+  // there's no need: it's later than those, and it takes a hand-back or a withdrawal to undo it.
+  if @open_visit is none { @hand_backs += 1 }
+}
 
 pub fn Household.assign(edit self, visit: Visit) {
   proved require @may_be_visited(visit.slot) and visit.earlier_hand_backs == @hand_backs

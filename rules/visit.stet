@@ -20,8 +20,9 @@ pub data Visit {
   interviewer: InterviewerId,
   slot: Slot,
   purpose: Purpose,
-  // How many visits to the household had been handed back when this one was given out. Nothing else
-  // tells it from one of those that had the same interviewer and slot.
+  // How many visits to the household had been handed back when this one was given out, plus any of
+  // its reports that were withdrawn between visits. Nothing else tells it from an earlier visit
+  // that had the same interviewer and slot.
   earlier_hand_backs: Size = 0,
 }
 

@@ -99,3 +99,17 @@ test "somebody else's report ends a visit only if it ends the work there" {
   expect not village.hand_back(visit)
   expect village.progress().open == 0
 }
+
+test "a hand-back of a visit whose report was withdrawn doesn't end the next one" {
+  var (village, first) = village_with_visit()
+  mistake = visited(1, sent, each(away, :interviewed))
+  _ = village.record(mistake, now)
+  expect village.withdraw(mistake) == :waiting
+  expect not village.hand_back(first)
+
+  village = Village.load(village.save())
+  second = village.assign(sent, [interviewer(1, [], 1)]).visits[0]
+  expect not village.hand_back(first)
+  expect village.assign(sent, [interviewer(2, [], 1)]).visits == []
+  expect village.hand_back(second)
+}
