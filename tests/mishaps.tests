@@ -1,6 +1,6 @@
 // Phones act out of step with each other: they report visits that nobody gave them, send old
-// reports again and hand back visits that are long gone, while the laptop restarts. Whatever
-// they've done, no household is put to harm, and the village can still be finished.
+// reports again, withdraw them and hand back visits that are long gone, while the laptop restarts.
+// Whatever they've done, no household is put to harm, and the village can still be finished.
 import random
 import /revisit { Village }
 import /rules/protocol { Protocol }
@@ -33,6 +33,13 @@ data Page {
   has_declined: Bool = false,
   // What somebody is out on.
   out: Errand? = none,
+}
+
+fn Page.hear(edit self, tick: Int, outcome: Outcome) {
+  if outcome is :needs_language(code) and tick >= @heard_at {
+    @language = codes.find(code) else panic("no such language")
+    @heard_at = tick
+  }
 }
 
 data Field {
@@ -77,13 +84,30 @@ fn Field.report(edit self, household: Int, from: Int, tick: Int, outcome: Outcom
 
   edit page = @pages[household]
   if outcome is :declined { page.has_declined = true }
-  if outcome is :needs_language(code) and tick >= page.heard_at {
-    page.language = codes.find(code) else panic("no such language")
-    page.heard_at = tick
-  }
+  page.hear(tick, outcome)
 
   is_own = page.out is some(out) and Int(out.visit.interviewer) == from and tick >= out.tick
   if is_own or outcome is :interviewed | :declined | :ineligible | :unable { page.out = none }
+}
+
+// It leaves alone who is out, and who has ever declined.
+fn Field.withdraw(edit self, report: Report) {
+  _ = @village.withdraw(report) catch :only_refusal {
+    expect report.outcome is :declined
+    return
+  }
+
+  @accepted.retain(kept => kept != report)
+  edit page = @pages[Int(report.household)]
+  page.language = Int(report.household)
+  page.heard_at = -1
+  for tick in 0..=@tick {
+    for kept in @accepted {
+      if kept.household == report.household and kept.slot == slot_at(tick) {
+        page.hear(tick, kept.outcome)
+      }
+    }
+  }
 }
 
 fn Field.hand_back(edit self, errand: Errand) {
@@ -106,7 +130,7 @@ fn any_outcome(edit rng: random.Rng, tick: Int) -> Outcome {
 }
 
 fn Field.take_any_step(edit self, edit rng: random.Rng) {
-  match rng.below(10) {
+  match rng.below(11) {
     0 | 1 => @tick += 1 + rng.below(4)
     2 | 3 | 4 => @assign()
     5 | 6 => {
@@ -115,6 +139,7 @@ fn Field.take_any_step(edit self, edit rng: random.Rng) {
     }
     7 => if rng.choice(@given) is some(errand) { @hand_back(errand) }
     8 => if rng.choice(@accepted) is some(repeat) { _ = @village.record(repeat, slot_at(@tick)) }
+    9 => if rng.choice(@accepted) is some(mistake) { @withdraw(mistake) }
     else => @village = Village.load(@village.save())
   }
 }
@@ -127,7 +152,7 @@ test "no mix of stray reports, stale hand-backs and restarts breaks a rule" (see
     days: 1 + rng.below(3),
   })
 
-  for _ in 0..80 {
+  for _ in 0..90 {
     field.take_any_step(edit rng)
     for number, page in field.pages {
       status = field.village.status(HouseholdNumber(number))
