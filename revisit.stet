@@ -72,6 +72,24 @@ pub type Village {
       if (old self).has_taken_back(visit) { @has_taken_back(visit) }
     }
   }
+  // However a visit ends, it stays ended, and no later one can be taken for it.
+  claim every method {
+    every number, before in old @households {
+      if before.open_visit is some(visit) {
+        @households.get(number) is some(after)
+          and (after.open_visit == visit or after.has_ended(visit))
+      }
+    }
+  }
+  claim every method {
+    every number, before in old @households {
+      every visit: Visit {
+        if before.has_ended(visit) {
+          @households.get(number) is some(after) and after.has_ended(visit)
+        }
+      }
+    }
+  }
 
 Village is Json { is_saved = true }
 
@@ -250,6 +268,30 @@ BadWithdrawal is Shown {
 // household's new status. It ends no visit and reopens none, and released batches stay released.
 // If the report is sent again, it's taken for a new one.
 export fn Village.withdraw(edit self, report: Report) -> Status fails BadWithdrawal {
+  // Any recorded report can be withdrawn, however old, unless it's the household's only refusal.
+  claim succeeds
+    == ((old @households).get(report.household) is some(before)
+      and before.reports.has(report)
+      and (report.outcome is not :declined
+        or any other in before.reports { other != report and other.outcome is :declined }))
+
+  // That report is gone, and the others are all there, in their order.
+  claim if succeeds {
+    @households[report.household].reports
+      == (old @households)[report.household].reports.filter(kept => kept != report)
+  }
+
+  claim if succeeds { @status(report.household) == result }
+  claim if fails { identical(self, old self) }
+  claim every other: HouseholdNumber {
+    other == report.household or @households.get(other) == (old @households).get(other)
+  }
+
+  // No visit is ended or reopened.
+  claim every number, before in old @households {
+    @households.get(number) is some(after) and after.open_visit == before.open_visit
+  }
+
   household = @households.get(report.household) else fail :not_in_sample
   if not household.reports.has(report) { fail :no_such_report }
 
@@ -375,6 +417,11 @@ export fn Village.hand_back(edit self, visit: Visit) -> Bool {
   // Sending it again never frees a household that somebody has been sent to since.
   claim if result { @has_taken_back(visit) }
   claim if (old self).has_taken_back(visit) { not result }
+
+  // Nor does handing back a visit that ended with a report, even if that has been withdrawn.
+  claim if (old @households).get(visit.household) is some(before) and before.has_ended(visit) {
+    not result
+  }
 
   edit household = @households.get(visit.household) else return false
   household.hand_back(visit)

@@ -388,6 +388,18 @@ pub spec fn accounts_for(report: Report, visit: Visit) -> Bool {
   }
 }
 
+// The visit isn't open, and no visit equal to it can be given out.
+pub spec fn Household.has_ended(self, visit: Visit) -> Bool {
+  visit.earlier_hand_backs < @hand_backs
+    or (visit.earlier_hand_backs == @hand_backs and match @open_visit {
+      some(open) => visit.slot.number() < open.slot.number()
+      none => any report in @reports {
+        report.outcome is :interviewed | :declined | :ineligible | :unable
+          or visit.slot.number() <= report.slot.number()
+      }
+    })
+}
+
 pub spec fn Household.may_be_visited(self, slot: Slot) -> Bool {
   (every report in @reports {
     report.outcome is not :declined | :interviewed | :ineligible | :unable
