@@ -89,6 +89,24 @@ fn a_refused_report_arrives_as_its_own_type() {
 }
 
 #[test]
+fn a_mistaken_report_is_withdrawn_or_turned_away_with_a_reason() {
+    let (mut village, now) = (small_village(), march(1, TimeOfDay::Morning));
+    let (interview, refusal) =
+        (report(1, now, Outcome::Interviewed), report(2, now, Outcome::Declined));
+    village.record(&interview, &now).unwrap();
+    village.record(&refusal, &now).unwrap();
+    assert_eq!(village.withdraw(&interview).unwrap(), Status::Waiting);
+
+    for (report, reason) in [
+        (report(9, now, Outcome::Interviewed), BadWithdrawal::NotInSample),
+        (interview, BadWithdrawal::NoSuchReport),
+        (refusal, BadWithdrawal::OnlyRefusal),
+    ] {
+        assert!(matches!(village.withdraw(&report), Err(stet::Error::Failed(e)) if e == reason));
+    }
+}
+
+#[test]
 fn an_impossible_date_is_rejected_and_the_village_is_kept() {
     let mut village = small_village();
     let never = march(32, TimeOfDay::Morning);

@@ -79,6 +79,33 @@ fn a_town_that_is_all_travelling_is_listed_and_planned_whole() {
     assert_eq!((plan.visits.len(), plan.left_over.len()), (1_600, 18_400));
 }
 
+#[test]
+fn a_town_whose_interviews_are_all_withdrawn_is_open_again() {
+    let sample = Residents::new(20_000).sample(20_000, 20_000, 1);
+    let mut village = Village::new(&sample, &Protocol::default()).unwrap();
+    let slot = Slot { date: TimeDate { year: 2027, month: 3, day: 1 }, time: TimeOfDay::Morning };
+    let interview = |n| Report {
+        household: HouseholdNumber(n),
+        interviewer: InterviewerId(0),
+        slot,
+        outcome: Outcome::Interviewed,
+    };
+    for n in 0..20_000 {
+        village.record(&interview(n), &slot).unwrap();
+    }
+    assert_eq!(village.progress().unwrap().verdict, Verdict::Leave);
+
+    for n in 0..20_000 {
+        assert_eq!(village.withdraw(&interview(n)).unwrap(), Status::Waiting);
+    }
+    let mut village = Village::load(&village.save().unwrap()).unwrap();
+    let progress = village.progress().unwrap();
+    assert_eq!((progress.verdict, progress.open, progress.interviewed), (Verdict::Stay, 20_000, 0));
+
+    let plan = village.assign(&slot, &team(400)).unwrap();
+    assert_eq!((plan.visits.len(), plan.left_over.len()), (1_600, 18_400));
+}
+
 /// Plans one slot for 20,000 households and 400 interviewers, which should take well under 0.1 s.
 fn plan_in_time(languages: impl Fn(i64) -> Vec<String>) -> Plan {
     let drawn = |n| DrawnHousehold { number: HouseholdNumber(n), languages: languages(n) };
