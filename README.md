@@ -44,6 +44,7 @@ A *slot* is a local date and one of four times of day: morning, midday, afternoo
 | `set_working_times(times)` | Replaces the times of day that the team works, by which revisits are timed. It's refused if they cover fewer different times of day than the protocol requires. |
 | `assign(slot, team)` | Releases any reserves that are needed, and gives out visits. It also lists households that were due but had no speaker or no room. |
 | `record(report, now)` | Takes a visit's outcome. Reports may come late, twice or out of order. A new miss, trip, appointment or language barrier is turned away if it's dated more than 21 days before `now`. |
+| `withdraw(report)` | Takes back one report, however old, given just as it was recorded, and returns the household's new status. A household's only refusal can't be withdrawn. |
 | `hand_back(visit)` | Takes back a visit that wasn't made, given just as `assign` returned it. It may come late or twice. |
 | `status(household)` | Says where one household stands, with its appointment, date or open visit. |
 | `progress()` | Counts the outcomes, with deferred households apart, and says `Stay`, `Leave` or `LeaveShort`. |
@@ -51,24 +52,35 @@ A *slot* is a local date and one of four times of day: morning, midday, afternoo
 | `chance_at_home(whereabouts, time)` | Shows what has been learned about the fields and the market. |
 | `save()`, `load(text)` | Turn the village into JSON with a checksum, and back. |
 
-The field program has five duties:
+The field program has six duties:
 - **Call `assign` at each of the protocol's working times,** and for any appointment outside them. A household's last attempt waits for its best working time. Outside the working times, a plan has only households that asked for that time of day.
 - **Call `set_working_times` if the team drops a time of day.** Otherwise a last attempt can wait for that time for good, and the team is never told to leave.
 - **Report or hand back every visit.** Until then the household isn't given out again, and the team can't leave. If a report is turned away as too old, and its date is right, hand the visit back.
 - **Drop a visit from an interviewer's list once its household is no longer `Assigned` that visit,** as when a refusal comes in from somebody else.
+- **Stop its phones from resending a report that has been withdrawn.** The library doesn't remember it, so if it's sent again it's treated as a new report.
 - **Keep one copy of each village, and store `save()` after each change.** An older copy doesn't know who has declined since.
 
 ## Trips, and how long the team waits
 Report `Outcome::Travelling(date)` for a household that's away until a later date. It's then `Travelling`, its misses before that date don't count, and from that date on it's due a return visit. An appointment or a language barrier, in the same slot or a later one, cancels the trip.
 
-**A mistyped return date can't be noticed,** as long as it's later than the visit, since a trip may be of any length. **A later report replaces it:** report the trip again with the right date, from the same slot or a later one. A miss doesn't correct it, and nobody is sent there before the mistyped date, so look over the dates in `outstanding()`.
+**A mistyped return date can't be noticed,** as long as it's later than the visit, since a trip may be of any length. **A later report replaces it:** report the trip again with the right date, from the same slot or a later one, or withdraw the mistyped report. A miss doesn't correct it, and nobody is sent there before the mistyped date, so look over the dates in `outstanding()`.
 
 The protocol's `waiting_days` is `Some(7)` by default, and `None` for no limit. It can't be changed, and a village that was saved before there were limits has none. A household is `Deferred` if its appointment or return is more than that many days after its earliest recorded visit. It then doesn't keep the team or hold back reserves, but a team that's still there, or comes back, is sent to it as usual. `Deferred` gives only the date, so the field program has to remember the time of an appointment that's outside the working times.
 
+**The wait runs from the earliest recorded visit, even a miss.** So a household that's first found after the limit is deferred by any appointment, even one for that day.
+
+## Taking back a mistake
+Give `withdraw` the report's household, interviewer, slot and outcome, just as they were recorded. A report that was sent several times takes one withdrawal. Statuses, languages, attempts, progress, later plans and what the village has learned then come from the reports that remain, in the order that they were recorded. So a closed household may be open again, or an open one closed, and a team that was told to leave may have to stay.
+
+Released batches stay released. A visit that's out stays out, and one that the report ended stays ended.
+
+A withdrawal is turned away, and changes nothing, as `BadWithdrawal::NotInSample`, `NoSuchReport` or `OnlyRefusal`. **A household's only refusal can't be withdrawn, even if it was a mistake,** since the library can't tell it from a real one, and a household that declines is never visited again. So have interviewers check the number before they report a refusal.
+
 ## What's proved
-These hold for every input, in calls that return. They rely on the standard library working as it says.
-- **Refusals.** A refusal from a sampled household is always accepted and never forgotten, and that household is never given out again.
+These hold for every input, in calls that return. They rely on the standard library working as it says. A report that has been withdrawn is no longer one of a household's reports.
+- **Refusals.** A refusal from a sampled household is always accepted. From then on the household is declined, whatever is withdrawn, and is never given out again.
 - **Reports.** Any other report is accepted exactly when its household is released, it isn't dated in the future, it's at most 21 days old (unless it ends the work or repeats a recorded one), any appointment is after the visit and at most `appointment_days` ahead, and any return date is later than the visit's date. It's kept as it was sent, and changes no other household. If reports disagree, `declined` wins, then `interviewed`, `ineligible` and `unable`.
+- **Withdrawals.** A report can be withdrawn exactly when it's recorded and isn't its household's only refusal. It's then gone, and the household's other reports are all kept, in their order. No other household, open visit or released batch changes, and a withdrawal that's turned away changes nothing.
 - **Unreachable.** A household is unreachable only after it was found away in as many slots, at as many times of day and on as many dates as the protocol requires, all later than the latest recorded visit at which it made an appointment or needed another language, and none before the return date of its trip, unless that was cancelled. It never is while it has a standing appointment, a standing trip or an open visit.
 - **Working times.** New ones are accepted exactly when they cover the required number of times of day. They change no status, report, appointment or open visit, and no call changes the rest of the protocol. Outside the working times, a household is given out or listed as left over only if its standing appointment, due or overdue, is for that time of day, and no trip overrides it.
 - **Reserves.** Every household stays in the batch that it was drawn in. Batches are released whole and in order, each only if the target is out of reach without it and without the deferred households, and `assign` releases all that are needed. Nobody is sent to an unreleased household.
@@ -78,11 +90,11 @@ These hold for every input, in calls that return. They rely on the standard libr
 - **Trips.** A household's trip is the one from the latest slot, and within a slot the last recorded. An appointment or a language barrier in that slot or a later one cancels it. Otherwise it stands until the household is visited on the return date or later, and the household isn't given out before that date. If an appointment stands too, the later date governs, and on a tie the appointment.
 - **Deferring.** Unless its work has ended or a visit is open, a household is deferred exactly when the appointment or trip that governs is more than `waiting_days` after its earliest recorded visit. The date is one that was reported for it. The limit changes no other status.
 - **Outstanding.** A released household is listed exactly when it isn't interviewed, declined, ineligible, unable or unreachable, and no other is listed. Each has its status, its languages and the number of slots with a miss that counts.
-- **Open visits.** A household is never given to two interviewers in one plan, or given out while it's closed or has an open visit. A visit ends exactly when that very visit is handed back, its interviewer reports for its slot or a later one, or anybody's report ends the work there. Repeating a hand-back never ends a later visit, even one by the same interviewer in the same slot.
+- **Open visits.** A household is never given to two interviewers in one plan, or given out while it's closed or has an open visit. A visit ends exactly when that very visit is handed back, its interviewer reports for its slot or a later one, or anybody's report ends the work there. An ended visit stays ended, even if its report is withdrawn, and handing it back never ends a later visit, even one by the same interviewer in the same slot.
 - **Order.** A plan lists its visits as appointments, overdue appointments, language callbacks, return visits, revisits and then first visits. No revisit is given out before the time that neighbors gave last. A released household whose governing appointment for that time of day is due or overdue either gets a visit or is listed as left over. In the working times, so does one that's due its first visit, a language callback or a return visit. That holds for deferred households too.
 - **Saves.** `load` reads what `save` wrote as the same village, in the same drawn order.
 
-The proofs stop at the library's calls. They take the reports, the time and the team as the field program gives them, and can't see whether it does its five duties. The 21-day limit catches a wrong year, but smaller slips can't be noticed: a miss that's misdated within it counts as an attempt on that date. A call with a date that doesn't exist is rejected before it begins, even if it reports a refusal, and has to be made again.
+The proofs stop at the library's calls. They take the reports, the time and the team as the field program gives them, and can't see whether it does its six duties. The 21-day limit catches a wrong year, but smaller slips can't be noticed: a miss that's misdated within it counts as an attempt on that date. A call with a date that doesn't exist is rejected before it begins, even if it reports a refusal, and has to be made again.
 
 ## What's only tested
 - That `new` accepts every sample without repeats, and holds just its households, in their drawn order.
@@ -90,21 +102,22 @@ The proofs stop at the library's calls. They take the reports, the time and the 
 - That revisits do come due, as do overdue appointments at other times of day, and that a village gets finished, even if its working times change.
 - That a deferred household is planned in every other way as it would be with no limit, and that return visits and `outstanding` are in drawn order, with nobody listed twice.
 - That the village learns nothing from a trip.
+- That after a withdrawal, plans and what has been learned are in every way as if the report had never been sent. The exception is a visit's `earlier_hand_backs`, which also counts withdrawals between visits, to tell a new visit from one that has ended.
 - The learning and the timing of revisits, including that the last one is kept for the time that neighbors gave. Their weights are judgment, and have been tried only on made-up villages.
-- The reason given for a bad report, the counts in `progress` other than `open`, `deferred` and `interviewed`, and the crossing to Rust.
+- The reason given for a bad report or withdrawal, the counts in `progress` other than `open`, `deferred` and `interviewed`, and the crossing to Rust.
 - Refusing damaged saves, and reading those that are older or laid out differently, including that an older one has no limit on waiting.
 
 ## What's checked as it runs
 - `load` checks a save's checksum, which catches accidents and not forgery. A save without one, as earlier versions wrote, is checked for missing fields and for some contradictions, but a lost open visit, report or household can't be noticed in it.
-- Six assumptions inside the library are checked, as are three counters against overflow, and a call would be aborted if one failed.
+- Six assumptions inside the library are checked, as are four counters against overflow, and a call would be aborted if one failed.
 
-The largest tests survey a town of 10,000 households with 200 interviewers, which takes under a second, and plan one slot for 20,000 in each mix of languages, and for 20,000 that were all travelling. Each batch that's released costs a pass over the sample, so releasing 10,000 batches at once takes a second or two.
+The largest tests survey a town of 10,000 households with 200 interviewers, which takes under a second, and plan one slot for 20,000 in each mix of languages, for 20,000 that were all travelling, and for 20,000 whose interviews were all withdrawn. Each batch that's released costs a pass over the sample, so releasing 10,000 batches at once takes a second or two.
 
 ## Where things are
 | Path | What it has |
 |-|-|
 | revisit.stet | The village, and every call |
 | rules/ | Household status, the protocol, learning, timing, pairing by language and the checksum |
-| tests/ | Tests through the calls. fieldwork.tests and mishaps.tests run random villages against separate logbooks, waiting_model.tests checks trips and deferral against a plain model, and saves/ has a save in each form that must still load |
+| tests/ | Tests through the calls. fieldwork.tests and mishaps.tests run random villages against separate logbooks, waiting_model.tests checks trips and deferral against a plain model, withdrawal_model.tests compares a village with one that never had its withdrawn reports, and saves/ has a save in each form that must still load |
 | hosts/rust/ | The Rust caller and its tests, which test/hosts.sh runs |
 | NOTES.md | The rules that must always hold, and those that the spec left to us |
