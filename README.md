@@ -63,7 +63,7 @@ The field program has six duties:
 ## Trips, and how long the team waits
 Report `Outcome::Travelling(date)` for a household that's away until a later date. It's then `Travelling`, its misses before that date don't count, and from that date on it's due a return visit. An appointment or a language barrier, in the same slot or a later one, cancels the trip.
 
-**A mistyped return date can't be noticed,** as long as it's later than the visit, since a trip may be of any length. **A later report replaces it:** report the trip again with the right date, from the same slot or a later one, or withdraw the mistyped report. A miss doesn't correct it, and nobody is sent there before the mistyped date, so look over the dates in `outstanding()`.
+**A mistyped return date can't be noticed,** as long as it's later than the visit, since a trip may be of any length. **A later report replaces it:** report the trip again with the right date, from the same slot or a later one, or withdraw the mistyped report. If the right report was already recorded before the mistyped one, sending it again does nothing, so withdraw. A miss doesn't correct it, and nobody is sent there before the mistyped date, so look over the dates in `outstanding()`.
 
 The protocol's `waiting_days` is `Some(7)` by default, and `None` for no limit. It can't be changed, and a village that was saved before there were limits has none. A household is `Deferred` if its appointment or return is more than that many days after its earliest recorded visit. It then doesn't keep the team or hold back reserves, but a team that's still there, or comes back, is sent to it as usual. `Deferred` gives only the date, so the field program has to remember the time of an appointment that's outside the working times.
 
@@ -78,23 +78,29 @@ A withdrawal is turned away, and changes nothing, as `BadWithdrawal::NotInSample
 
 ## What's proved
 These hold for every input, in calls that return. They rely on the standard library working as it says. A report that has been withdrawn is no longer one of a household's reports.
+
+A released household is *open* while it's waiting, booked, travelling or assigned, and *closed* once it's interviewed, declined, ineligible, unable or unreachable. A deferred one is neither. A report *ends the work* if it's `interviewed`, `declined`, `ineligible` or `unable`. A *miss* is a report of `away`.
 - **Refusals.** A refusal from a sampled household is always accepted. From then on the household is declined, whatever is withdrawn, and is never given out again.
-- **Reports.** Any other report is accepted exactly when its household is released, it isn't dated in the future, it's at most 21 days old (unless it ends the work or repeats a recorded one), any appointment is after the visit and at most `appointment_days` ahead, and any return date is later than the visit's date. It's kept as it was sent, and changes no other household. If reports disagree, `declined` wins, then `interviewed`, `ineligible` and `unable`.
-- **Withdrawals.** A report can be withdrawn exactly when it's recorded and isn't its household's only refusal. It's then gone, and the household's other reports are all kept, in their order. No other household, open visit or released batch changes, and a withdrawal that's turned away changes nothing.
-- **Unreachable.** A household is unreachable only after it was found away in as many slots, at as many times of day and on as many dates as the protocol requires, all later than the latest recorded visit at which it made an appointment or needed another language, and none before the return date of its trip, unless that was cancelled. It never is while it has a standing appointment, a standing trip or an open visit.
+- **Reports.** Any other report is accepted exactly when its household is released, it isn't dated in the future, it's at most 21 days old (unless it ends the work or repeats a recorded one), any appointment is after the visit and at most `appointment_days` ahead, and any return date is later than the visit's date. It's kept as it was sent, and changes no other household. An exact repeat isn't recorded again, so it doesn't replace a report that came in between. If reports disagree, `declined` wins, then `interviewed`, `ineligible` and `unable`.
+- **Withdrawals.** A report can be withdrawn exactly when it's recorded and isn't its household's only refusal. It's then gone, and the household's other reports are all kept, in their order. Other households, open visits and released batches stay as they were, and a withdrawal that's turned away changes nothing.
+- **Unreachable.** A household is unreachable only once its misses cover as many slots, times of day and dates as the protocol requires. A miss counts only if it's later than every visit at which the household made an appointment or needed another language, and isn't before the return date of its trip, unless that was cancelled. A household with a standing appointment, a standing trip or an open visit is never unreachable.
 - **Working times.** New ones are accepted exactly when they cover the required number of times of day. They change no status, report, appointment or open visit, and no call changes the rest of the protocol. Outside the working times, a household is given out or listed as left over only if its standing appointment, due or overdue, is for that time of day, and no trip overrides it.
-- **Reserves.** Every household stays in the batch that it was drawn in. Batches are released whole and in order, each only if the target is out of reach without it and without the deferred households, and `assign` releases all that are needed. Nobody is sent to an unreleased household.
-- **Leaving.** A team is told to leave only when no released household is open, and either the target is met or every batch has been released. It isn't told to stay once every batch is released, and every household is closed or deferred.
-- **Languages.** A household's languages are those that the sample listed, until the latest one heard at the door replaces them. If any is known, its interviewer speaks one of them.
+- **Reserves.** Every household stays in the batch that it was drawn in. Batches are released whole and in order. `assign` releases the next one exactly when the target would be missed even if every open household were interviewed. Nobody is sent to an unreleased household.
+- **Leaving.** A team is told to leave exactly when no household is open, and either the target is met or every batch has been released. So it may leave deferred households behind.
+- **Languages.** A household's languages are those that the sample listed, until the latest one heard at the door replaces them. If any is known, it's given only to an interviewer who speaks one of them.
 - **Appointments.** The appointment made last stands until the household is visited in that slot or later, and the household isn't given out before it. Slots are ordered by the calendar.
 - **Trips.** A household's trip is the one from the latest slot, and within a slot the last recorded. An appointment or a language barrier in that slot or a later one cancels it. Otherwise it stands until the household is visited on the return date or later, and the household isn't given out before that date. If an appointment stands too, the later date governs, and on a tie the appointment.
 - **Deferring.** Unless its work has ended or a visit is open, a household is deferred exactly when the appointment or trip that governs is more than `waiting_days` after its earliest recorded visit. The date is one that was reported for it. The limit changes no other status.
-- **Outstanding.** A released household is listed exactly when it isn't interviewed, declined, ineligible, unable or unreachable, and no other is listed. Each has its status, its languages and the number of slots with a miss that counts.
+- **Outstanding.** A household is listed exactly when it's open or deferred. Each has its status, its languages and the number of slots with a miss that counts.
 - **Open visits.** A household is never given to two interviewers in one plan, or given out while it's closed or has an open visit. A visit ends exactly when that very visit is handed back, its interviewer reports for its slot or a later one, or anybody's report ends the work there. An ended visit stays ended, even if its report is withdrawn, and handing it back never ends a later visit, even one by the same interviewer in the same slot.
-- **Order.** A plan lists its visits as appointments, overdue appointments, language callbacks, return visits, revisits and then first visits. No revisit is given out before the time that neighbors gave last. A released household whose governing appointment for that time of day is due or overdue either gets a visit or is listed as left over. In the working times, so does one that's due its first visit, a language callback or a return visit. That holds for deferred households too.
+- **Order.** A plan lists its visits as appointments, overdue appointments, language callbacks, return visits, revisits and then first visits.
+- **Nobody is passed over.** A released household whose governing appointment is for that time of day, and is due or overdue, either gets a visit or is listed as left over. In the working times, so does one that's due its first visit, a language callback or a return visit. That holds for deferred households too. That it's left over only for want of a speaker or of room is only tested.
+- **Neighbors.** No revisit is given out before the time that neighbors gave last. Picking out the reports in which they gave a time is only tested.
 - **Saves.** `load` reads what `save` wrote as the same village, in the same drawn order.
 
-The proofs stop at the library's calls. They take the reports, the time and the team as the field program gives them, and can't see whether it does its six duties. The 21-day limit catches a wrong year, but smaller slips can't be noticed: a miss that's misdated within it counts as an attempt on that date. A call with a date that doesn't exist is rejected before it begins, even if it reports a refusal, and has to be made again.
+**A visit is proved right only when it's given out.** If another interviewer's report then brings an appointment, a trip or a different language, or the report that led to the visit is withdrawn, the household is still `Assigned` that visit.
+
+The proofs stop at the library's calls. They take the reports, the time and the team as the field program gives them, and can't see whether it does its six duties. The 21-day limit catches a miss with the wrong year, but only if `now` is right. Smaller slips can't be noticed: a miss that's misdated within the limit counts as an attempt on that date, and may start the wait early. A call with a date that doesn't exist is rejected before it begins, even if it reports a refusal, and has to be made again.
 
 ## What's only tested
 - That `new` accepts every sample without repeats, and holds just its households, in their drawn order.
@@ -111,7 +117,7 @@ The proofs stop at the library's calls. They take the reports, the time and the 
 - `load` checks a save's checksum, which catches accidents and not forgery. A save without one, as earlier versions wrote, is checked for missing fields and for some contradictions, but a lost open visit, report or household can't be noticed in it.
 - Six assumptions inside the library are checked, as are four counters against overflow, and a call would be aborted if one failed.
 
-The largest tests survey a town of 10,000 households with 200 interviewers, which takes under a second, and plan one slot for 20,000 in each mix of languages, for 20,000 that were all travelling, and for 20,000 whose interviews were all withdrawn. Each batch that's released costs a pass over the sample, so releasing 10,000 batches at once takes a second or two.
+The largest tests survey a town of 10,000 households with 200 interviewers, which takes under a second, and plan one slot for 20,000 in each mix of languages, for 20,000 that were all travelling, and for 20,000 whose interviews were all withdrawn. Each batch that's released costs a pass over the sample, so releasing 1,000 batches at once can take 0.3 s, and 10,000 over 20 s.
 
 ## Where things are
 | Path | What it has |
