@@ -31,3 +31,27 @@ The owner has already settled that a household first found after the limit is de
 ### What's called proved
 - "No revisit is given out before the time that neighbors gave last" is only partly proved. The claims and the code both find the neighbors' reports with `tells_return`, which no claim checks. In a scratch copy that ignored a neighbor's time when the whereabouts were unknown, all 152 claims were still proved, and a test failed. The like slips in `is_booking` and `is_barrier` did fail the proofs.
 - The rules on languages, appointments and trips are proved of a visit when it's given out, and not for as long as it's out (3, above).
+
+## 2027-01-09, at 426aeae
+**No bug found.** This review looked where the one above didn't: at who is due in a slot, the learning, and damaged saves. It adds six gaps for the owner to decide.
+
+### What was tried
+All through the Rust crate, as `stet release` builds it.
+- 2.5 million plans in 30,000 random villages, with varied protocols, skipped slots, changed working times, trips, and late and withdrawn reports. A model in exact fractions, which takes its rules from NOTES.md and its weights from the code, judged who was due, why, in what order, and every chance of being at home. All matched but for the rounding below, and every village got finished.
+- 2,000 villages built from known habits, with small and large teams, and with neighbors who tell nothing, something or everything. When neighbors always gave the right time, nobody was closed as unreachable.
+- 3.4 million damaged copies of four saves, each cut short or with a byte changed or a stretch lost. None loaded as a different village. Of 6.7 million damaged copies without a checksum, 17,576 loaded (see 9, above), and working on in those aborted no call. A save that was doubled, quoted or put inside another was refused.
+- A save of 100,000 households (0.4 s to load, at worst), 10,000 reports on one household, 50,000 villages at once, and 12,000 short-lived threads, which leaked no memory. A 128 KiB stack is enough, and 64 KiB gives an error.
+- README.md's example and its demo, which both run.
+
+### For the owner to decide
+Each was seen, and follows README.md or NOTES.md. The numbers go on from the list above, and the cases have the same defaults.
+
+10. **Households that keep unusual hours are the ones written off.** The default protocol lets a time of day go untried, and the learning spends the spare attempt on the village's usual time. In villages where everybody was home at just one time of day, neighbors gave no times, and three interviewers had room for 4 each, 29% of the households with unusual hours were closed as unreachable, and under 0.1% of the others. That's the skew that SPEC.md is about. For example, 102 to 107 are at the fields on the 1st in the morning, said to be back in the evening, and are interviewed then. 101, always reported at the fields, is sent for on the 2nd in the morning and the evening, the 3rd in the evening and the 4th in the afternoon. It's then `Unreachable`, and was never tried at midday. A protocol with `times_of_day: 4` rules this out.
+11. **What neighbors say at the last attempt comes too late.** If in that example they say on the 4th that 101 is back at midday, it's `Unreachable` all the same, and with a target of 7 the next plan releases 201. Said one visit earlier, it would have kept the last attempt for midday.
+12. **A trip that's heard of just after a language barrier is ignored.** On the 1st in the morning 101 is reported as needing "teo", and then, in the same slot, as travelling until the 5th, as when a colleague comes over to translate. The trip is accepted, but the status is `Waiting`. The plans send the team back four times, 101 is `Unreachable` on the 2nd, while it's known to be away, and 201 is released. Withdrawing the barrier would lose the language.
+13. **A mistyped refusal can remove a reserve that nobody has visited.** A refusal filed under 201, while it's in reserve, is accepted and can't be withdrawn, and `progress` doesn't count it until its batch is released. When a reserve is needed, the plan releases 201 and the next batch together. Any other outcome under that number is turned away. This bears on the open question in NOTES.md.
+14. **An interview that was turned away as `NotReleased` counts if it's resent after the release.** 201 is interviewed out of turn on the 1st. On the 3rd 101 is ineligible and 201 is released. The phone sends the report of the 1st again, it's accepted, and the verdict is `Leave`. Nothing shows that the interview came before the release.
+15. **Naming a new place moves all that a household taught.** On the 1st in the morning 101 is at the fields and back in the evening, so the fields' evening chance is 0.73. That evening it's at the market. The fields go back to the first guess, and the market's morning chance falls from 0.4 to 0.27, though nobody was at the market then. A test shows that it's meant, but neither README.md nor NOTES.md says so.
+
+### Rounding, which does no harm
+In about 1 plan in 5,000, rounding settles what is exactly a tie, or exactly 60%. So two equally timely revisits go out of drawn order, or one waits for a later slot. For example, 101 is at the fields on the 1st in the evening, and 102 on the 1st at midday and in the afternoon, and on the 2nd at midday. Morning and evening then both have a chance of 2 in 5, but 102 isn't in the plan for the evening of the 2nd. It isn't counted as a bug, since the weights are only judgment, and no attempt is lost.
