@@ -1,0 +1,83 @@
+// A household isn't given up on until it has been tried at the time that its neighbors gave last.
+import /revisit { Village }
+import /rules/household { Status }
+import /rules/report { Absence, HouseholdNumber }
+import /rules/slot { Slot, TimeOfDay }
+import /rules/team { Interviewer }
+import /rules/visit { Plan, Purpose }
+import ./helpers { away, interviewer, on_day, village_of_101, visited }
+
+const home = HouseholdNumber(101)
+const crew: List<Interviewer> = [interviewer(1, ["lug"], 4)]
+const empty = Plan { released: [], visits: [], left_over: [] }
+
+fn miss(edit village: Village, slot: Slot, back: TimeOfDay) -> Status {
+  village.record(visited(101, slot, :away(Absence { back })), slot)
+}
+
+fn send_out(edit village: Village, slot: Slot) -> List<(Int, Purpose)> {
+  village.assign(slot, crew).visits.map(visit => (Int(visit.household), visit.purpose))
+}
+
+// Household 101 has had its required attempts, none of them at midday. At the last, neighbors said
+// when it's back.
+fn after_four_misses(back: TimeOfDay) -> Village {
+  var village = village_of_101()
+  for at in [TimeOfDay.morning, :afternoon, :evening] {
+    _ = village.record(visited(101, on_day(1, at), away), on_day(1, at))
+  }
+
+  _ = miss(edit village, on_day(2, :evening), back)
+  village
+}
+
+test "a time that neighbors give at the last attempt is tried before the household is replaced" {
+  var village = after_four_misses(:midday)
+  expect village.status(home) == :waiting
+  expect village.outstanding().map(one => (one.household, one.attempts)) == [(home, 4)]
+  expect village.assign(on_day(3, :morning), crew) == empty
+  expect send_out(edit village, on_day(3, :midday)) == [(101, :revisit)]
+  expect miss(edit village, on_day(3, :midday), :morning) == :unreachable
+  expect village.assign(on_day(3, :afternoon), crew).released == [HouseholdNumber(201)]
+}
+
+test "a time that has been tried doesn't keep a household open" {
+  expect after_four_misses(each(:morning, :afternoon, :evening)).status(home) == :unreachable
+}
+
+// `after_four_misses(:midday)`, as it was saved by a build that took it for unreachable. Don't
+// write this file again.
+const closed_with_a_time_untried: Str = embed "saves/closed_with_a_time_untried.json"
+
+test "loading an earlier save reopens a household, for as long as the team works at that time" {
+  var village = Village.load(closed_with_a_time_untried)
+  expect village.status(home) == :waiting
+  village.set_working_times([:morning, :afternoon, :evening])
+  expect village.status(home) == :unreachable
+  village.set_working_times(TimeOfDay.all)
+  expect village.status(home) == :waiting
+
+  for slot in [on_day(3, :afternoon), on_day(3, :evening), on_day(9, :morning)] {
+    expect village.assign(slot, crew) == empty
+  }
+
+  expect send_out(edit village, on_day(9, :midday)) == [(101, :revisit)]
+}
+
+test "the neighbors' time isn't tried sooner than they said" {
+  var village = after_four_misses(:midday)
+  expect village.assign(on_day(2, :midday), crew) == empty
+}
+
+test "only the time that neighbors gave last keeps a household open" {
+  var village = after_four_misses(:midday)
+  expect miss(edit village, on_day(2, :morning), :evening) == :waiting
+  expect miss(edit village, on_day(2, :evening), :morning) == :unreachable
+}
+
+test "a miss at the neighbors' time from before the household answered doesn't count as trying it" {
+  var village = after_four_misses(:midday)
+  now = on_day(2, :evening)
+  expect village.record(visited(101, on_day(0, :midday), away), now) == :unreachable
+  expect village.record(visited(101, on_day(0, :evening), :needs_language("lug")), now) == :waiting
+}
