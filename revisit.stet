@@ -307,6 +307,10 @@ export fn Village.withdraw(edit self, report: Report) -> Status fails BadWithdra
 // Returns none if the household isn't in the sample.
 export fn Village.status(self, household: HouseholdNumber) -> Status? {
   claim if result is some(:unreachable) { @households[household].was_tried_as_required(@protocol) }
+  claim if result is some(:unreachable) {
+    every time in @protocol.working_times { not @households[household].is_owed_a_try_at(time) }
+  }
+
   claim (result is none) == not @households.has(household)
   claim if @households.get(household) is some(found) {
     is_held_back = found.batch > @released_batches and not found.has_declined()

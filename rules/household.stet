@@ -120,7 +120,10 @@ pub fn Household.status(self, protocol: Protocol) -> Status {
   claim if result is :travelling(back) { @governing_trip() == back }
   claim if result is :waiting | :unreachable { @standing_trip() is none }
   claim if result is :waiting {
-    @appointment() is none and (@is_owed_a_speaker() or not @was_tried_as_required(protocol))
+    @appointment() is none
+      and (@is_owed_a_speaker()
+        or not @was_tried_as_required(protocol)
+        or any time in protocol.working_times { @is_owed_a_try_at(time) })
   }
 
   claim if result is :unreachable {
@@ -142,6 +145,11 @@ pub fn Household.status(self, protocol: Protocol) -> Status {
   // Nor is anybody written off for the days that they were known to be on a trip.
   claim if result is :unreachable and @return_date() is some(back) {
     @was_away_at_two_times_from(back)
+  }
+
+  // Nor is anybody written off while we've been told when to come, and could, and haven't.
+  claim if result is :unreachable {
+    every time in protocol.working_times { not @is_owed_a_try_at(time) }
   }
 
   // It's deferred exactly when the date that governs is beyond the limit.
@@ -245,9 +253,9 @@ pub fn Household.whereabouts(self) -> Whereabouts? {
 // Returns when the household was last said to be coming home. A time of day that had already passed
 // means the next day.
 pub fn Household.expected_back(self) -> Slot? {
-  claim if not @reports.any(tells_return) { result is none }
+  claim if not @reports.any(gives_a_time) { result is none }
   claim every at, told in @reports {
-    if told.outcome is :away(absence) and @is_latest(at, tells_return) {
+    if told.outcome is :away(absence) and @is_latest(at, gives_a_time) {
       match result {
         some(back) => back.time == absence.back and 0 <= back.number() - told.slot.number() < 4
         // The calendar has no next day.
@@ -451,6 +459,17 @@ pub spec fn Household.is_owed_a_speaker(self) -> Bool {
       report.outcome is not :away(_) or report.slot.number() <= barrier.slot.number()
     }
   }
+}
+
+// Neighbors gave this time of day last, and no miss that counts was then.
+pub spec fn Household.is_owed_a_try_at(self, time: TimeOfDay) -> Bool {
+  not @was_away_at(time) and any at, told in @reports {
+    told.outcome is :away(absence) and absence.back == time and @is_latest(at, gives_a_time)
+  }
+}
+
+spec fn gives_a_time(report: Report) -> Bool {
+  report.outcome is :away(Absence { back: some(_), .. })
 }
 
 // The report is a miss, in a later slot than every appointment was made or language was needed,

@@ -19,6 +19,8 @@ const crew: List<Interviewer> = [interviewer(0, ["lug"], 2), interviewer(1, ["lu
 data Page {
   // Since it last made an appointment, needed another language or went on a trip.
   misses: List<Slot> = [],
+  // The time of day that neighbors gave last.
+  said_back: TimeOfDay? = none,
   first_visit: Slot? = none,
   appointment: Slot? = none,
   due_back: Date? = none,
@@ -30,12 +32,17 @@ data Page {
 // Household n has page n, and the batches are runs of pages.
 data Logbook { protocol: Protocol, target: Size, pages: List<Page>, released: Size = batch_size }
 
-fn Logbook.is_unreachable(self, page: Page) -> Bool {
-  page.ending is none
-    and not page.is_out
-    and page.misses.size >= @protocol.attempts
+fn Logbook.has_had_attempts(self, page: Page) -> Bool {
+  page.misses.size >= @protocol.attempts
     and Set.of(page.misses.map(miss => miss.time)).size >= @protocol.times_of_day
     and Set.of(page.misses.map(miss => miss.date)).size >= @protocol.days
+}
+
+fn Logbook.is_unreachable(self, page: Page) -> Bool {
+  has_time_to_try = page.said_back is some(time)
+    and @protocol.working_times.has(time)
+    and page.misses.all(miss => miss.time != time)
+  page.ending is none and not page.is_out and @has_had_attempts(page) and not has_time_to_try
 }
 
 fn Logbook.is_deferred(self, page: Page) -> Bool {
@@ -93,6 +100,10 @@ fn Logbook.check_plan(edit self, plan: Plan, now: Slot, is_working_time: Bool) {
 
     expect (visit.purpose == :return_visit) == (page.due_back is some(back) and back <= now.date)
     expect page.due_back is none or visit.purpose == :return_visit
+    if @has_had_attempts(page) {
+      expect (visit.purpose, page.said_back) == (:revisit, now.time)
+    }
+
     @pages[number].is_out = true
   }
 
@@ -119,7 +130,10 @@ fn Logbook.note(edit self, report: Report) {
   page.due_back = if report.outcome is :travelling(back) { back } else { none }
   if report.outcome is :appointment(_) | :needs_language(_) | :travelling(_) { page.misses.clear() }
   match report.outcome {
-    :away(_) => page.misses.push(report.slot)
+    :away(absence) => {
+      page.misses.push(report.slot)
+      page.said_back = absence.back else page.said_back
+    }
     :needs_language(_) => page.needs_ateso = true
     :appointment(_) | :travelling(_) => {}
     :interviewed | :declined | :ineligible | :unable => page.ending = report.outcome
@@ -187,6 +201,7 @@ test "every village is finished, with all the rules kept on the way" (seed: u32)
     if day <= 7 and rng.below(4) == 0 {
       working_times = any_working_times(edit rng, protocol)
       village.set_working_times(working_times)
+      logbook.protocol = Protocol { ..protocol, working_times }
     }
 
     for time in TimeOfDay.all {
