@@ -17,12 +17,13 @@
 11. Every released household is either outstanding, or closed as interviewed, declined, ineligible, unable or unreachable, and never both.
 12. A report that has been withdrawn counts for nothing, unless it's sent again.
 13. A withdrawal removes that one report and no other, and never takes back a released batch.
+14. No household is closed as unreachable while the time that neighbors gave last is an untried working time, which is one with no miss that counts.
 
 ## Other rules
 - Each village is given a protocol. The default is four attempts, at three times of day, on two days, and a wait of at most 7 days. Only its working times can be changed afterward. They may be listed in any order, and a repeat counts once.
 - Only `away` counts as an attempt, and at most once in a slot. An appointment or a language barrier starts the count again: only misses in later slots than the latest such visit count, in whatever order the reports arrive. Unless the household's trip is cancelled, misses dated before its return date don't count either, even once it's over.
 - Timing looks only at those of a household's own misses that count. The village's learning, and what neighbors said, come from every report, but a trip teaches it nothing.
-- If reports disagree, `declined` wins, then `interviewed`, `ineligible` and `unable`. No later report undoes one of those, but a refusal after an interview takes back consent, so the interview stops counting toward the target. A late report can reopen an unreachable household, and so can loading a save from a build that counted every miss.
+- If reports disagree, `declined` wins, then `interviewed`, `ineligible` and `unable`. No later report undoes one of those, but a refusal after an interview takes back consent, so the interview stops counting toward the target. A late report can reopen an unreachable household, and so can loading a save from a build that closed households sooner.
 - A refusal is accepted even if it's misdated (with a date that exists) or its household is still in reserve. Any other report is turned away if it's dated after `now`, or its household hasn't been released.
 - A miss, a trip, an appointment or a language barrier is turned away as `visit_too_old` if it's dated more than 21 days before `now`, by dates alone, unless it's an exact repeat of a recorded report. That reason comes after `not_in_sample` and `not_released`, and before those about appointments and return dates. A report that's already in a save stands, whatever its date.
 - A report of any age can be withdrawn, given just as it was recorded. Everything is then worked out from the reports that remain, in the order that they were recorded. If it's sent again it's a new report, so it's recorded last, and may be too old.
@@ -45,7 +46,8 @@
 - A language reported at the door replaces those in the sample. Language codes are compared exactly.
 - A household whose language nobody speaks stays open, and keeps the team in the village, until the field program reports it as `unable`. That's counted apart from `unreachable`.
 - A revisit isn't made before the time that neighbors gave, or at a time of day or on a date whose repeat would add to the attempts needed.
-- A revisit waits up to two days for a time of day that's at least 60% as promising as its best. A revisit that would close the household waits for the best, however long that takes. That's the time that neighbors gave last, if the team works then and no miss that counts was then.
+- A revisit waits up to two days for a time of day that's at least 60% as promising as its best. A revisit that would complete the required attempts waits for the best, however long that takes. That's the time that neighbors gave last, if it's an untried working time.
+- A household that has had its required attempts stays `waiting` while the time that neighbors gave last is an untried working time, and is revisited only at that time of day. Changing the working times can close or reopen such a household, and changes no other status.
 - Each village learns for itself, by time of day and by whereabouts (fields, market or unknown), from visits and from what neighbors say. Every different report counts, even two from one slot. A time of return that has already passed means tomorrow. It starts by guessing that later is better. It doesn't learn days of the week.
 - Reserves are needed only once the target can't be met even if every open household answers. They're never released on a forecast.
 - A released batch is worked to the end even if the target is met first, so a village can end with more interviews than its target.

@@ -41,7 +41,7 @@ A *slot* is a local date and one of four times of day: morning, midday, afternoo
 | Call on `Village` | What it does |
 |-|-|
 | `new(sample, protocol)` | Starts a village from its target, main sample and reserve batches. The protocol sets the required attempts, the times of day that the team works, and how many days it will wait for a household. |
-| `set_working_times(times)` | Replaces the times of day that the team works, by which revisits are timed. It's refused if they cover fewer different times of day than the protocol requires. |
+| `set_working_times(times)` | Replaces the times of day that the team works, by which revisits are timed. That can close or reopen a household that's waiting only for the time that its neighbors gave. It's refused if they cover fewer different times of day than the protocol requires. |
 | `assign(slot, team)` | Releases any reserves that are needed, and gives out visits. It also lists households that were due but had no speaker or no room. |
 | `record(report, now)` | Takes a visit's outcome. Reports may come late, twice or out of order. A new miss, trip, appointment or language barrier is turned away if it's dated more than 21 days before `now`. |
 | `withdraw(report)` | Takes back one report, however old, given just as it was recorded, and returns the household's new status. A household's only refusal can't be withdrawn. |
@@ -59,6 +59,9 @@ The field program has six duties:
 - **Drop a visit from an interviewer's list once its household is no longer `Assigned` that visit,** as when a refusal comes in from somebody else.
 - **Stop its phones from resending a report that has been withdrawn.** The library doesn't remember it, so if it's sent again it's treated as a new report.
 - **Keep one copy of each village, and store `save()` after each change.** An older copy doesn't know who has declined since.
+
+## When a household is unreachable
+A household is `Unreachable` once it has been missed as often as the protocol requires: by default four times, at three times of day, on two days. But it stays `Waiting` while the time of day that neighbors gave last is a working time at which it has no miss that counts. After its required attempts it's revisited only at that time of day, and no sooner than they said. So loading a save from an earlier version may reopen a household, though a batch that was released for it stays released.
 
 ## Trips, and how long the team waits
 Report `Outcome::Travelling(date)` for a household that's away until a later date. It's then `Travelling`, its misses before that date don't count, and from that date on it's due a return visit. An appointment or a language barrier, in the same slot or a later one, cancels the trip.
@@ -83,8 +86,8 @@ A released household is *open* while it's waiting, booked, travelling or assigne
 - **Refusals.** A refusal from a sampled household is always accepted. From then on the household is declined, whatever is withdrawn, and is never given out again.
 - **Reports.** Any other report is accepted exactly when its household is released, it isn't dated in the future, it's at most 21 days old (unless it ends the work or repeats a recorded one), any appointment is after the visit and at most `appointment_days` ahead, and any return date is later than the visit's date. It's kept as it was sent, and changes no other household. An exact repeat isn't recorded again, so it doesn't replace a report that came in between. If reports disagree, `declined` wins, then `interviewed`, `ineligible` and `unable`.
 - **Withdrawals.** A report can be withdrawn exactly when it's recorded and isn't its household's only refusal. It's then gone, and the household's other reports are all kept, in their order. Other households, open visits and released batches stay as they were, and a withdrawal that's turned away changes nothing.
-- **Unreachable.** A household is unreachable only once its misses cover as many slots, times of day and dates as the protocol requires. A miss counts only if it's later than every visit at which the household made an appointment or needed another language, and isn't before the return date of its trip, unless that was cancelled. A household with a standing appointment, a standing trip or an open visit is never unreachable.
-- **Working times.** New ones are accepted exactly when they cover the required number of times of day. They change no status, report, appointment or open visit, and no call changes the rest of the protocol. Outside the working times, a household is given out or listed as left over only if its standing appointment, due or overdue, is for that time of day, and no trip overrides it.
+- **Unreachable.** A household is unreachable only once its misses cover as many slots, times of day and dates as the protocol requires. A miss counts only if it's later than every visit at which the household made an appointment or needed another language, and isn't before the return date of its trip, unless that was cancelled. A household with a standing appointment, a standing trip or an open visit is never unreachable. Nor is one while the time that neighbors gave last is a working time at which it has no miss that counts.
+- **Working times.** New ones are accepted exactly when they cover the required number of times of day. They close a waiting household only by dropping the untried time that its neighbors gave last, and reopen an unreachable one only by adding that time. They change no other status, and no report, appointment or open visit, and no call changes the rest of the protocol. Outside the working times, a household is given out or listed as left over only if its standing appointment, due or overdue, is for that time of day, and no trip overrides it.
 - **Reserves.** Every household stays in the batch that it was drawn in. Batches are released whole and in order. `assign` releases the next one exactly when the target would be missed even if every open household were interviewed. Nobody is sent to an unreleased household.
 - **Leaving.** A team is told to leave exactly when no household is open, and either the target is met or every batch has been released. So it may leave deferred households behind.
 - **Languages.** A household's languages are those that the sample listed, until the latest one heard at the door replaces them. If any is known, it's given only to an interviewer who speaks one of them.
@@ -94,8 +97,8 @@ A released household is *open* while it's waiting, booked, travelling or assigne
 - **Outstanding.** A household is listed exactly when it's open or deferred. Each has its status, its languages and the number of slots with a miss that counts.
 - **Open visits.** A household is never given to two interviewers in one plan, or given out while it's closed or has an open visit. A visit ends exactly when that very visit is handed back, its interviewer reports for its slot or a later one, or anybody's report ends the work there. An ended visit stays ended, even if its report is withdrawn, and handing it back never ends a later visit, even one by the same interviewer in the same slot.
 - **Order.** A plan lists its visits as appointments, overdue appointments, language callbacks, return visits, revisits and then first visits.
-- **Nobody is passed over.** A released household whose governing appointment is for that time of day, and is due or overdue, either gets a visit or is listed as left over. In the working times, so does one that's due its first visit, a language callback or a return visit. That holds for deferred households too. That it's left over only for want of a speaker or of room is only tested.
-- **Neighbors.** No revisit is given out before the time that neighbors gave last. Picking out the reports in which they gave a time is only tested.
+- **Nobody is passed over.** A released household whose governing appointment is for that time of day, and is due or overdue, either gets a visit or is listed as left over. In the working times, so does one that's due its first visit, a language callback or a return visit, or that has had its required attempts and is waiting for that time of day. That holds for deferred households too. That it's left over only for want of a speaker or of room is only tested.
+- **Neighbors.** No revisit is given out before the time that neighbors gave last. Once a household has had its required attempts, it's revisited only at that time of day.
 - **Saves.** `load` reads what `save` wrote as the same village, in the same drawn order.
 
 **A visit is proved right only when it's given out.** If another interviewer's report then brings an appointment, a trip or a different language, or the report that led to the visit is withdrawn, the household is still `Assigned` that visit.
@@ -105,11 +108,11 @@ The proofs stop at the library's calls. They take the reports, the time and the 
 ## What's only tested
 - That `new` accepts every sample without repeats, and holds just its households, in their drawn order.
 - That a household is left over only if there's no speaker or no room for it, who gets a visit when there isn't room for all, that nobody gets more visits than they have room for, and the reason given for a household that's left over.
-- That revisits do come due, as do overdue appointments at other times of day, and that a village gets finished, even if its working times change.
+- That the required revisits do come due, as do overdue appointments at other times of day, and that a village gets finished, even if its working times change.
 - That a deferred household is planned in every other way as it would be with no limit, and that return visits and `outstanding` are in drawn order, with nobody listed twice.
 - That the village learns nothing from a trip.
 - That after a withdrawal, plans and what has been learned are in every way as if the report had never been sent. The exception is a visit's `earlier_hand_backs`, which also counts withdrawals between visits, to tell a new visit from one that has ended.
-- The learning and the timing of revisits, including that the last one is kept for the time that neighbors gave. Their weights are judgment, and have been tried only on made-up villages.
+- The learning and the timing of revisits, including that the last required one is kept for the time that neighbors gave. Their weights are judgment, and have been tried only on made-up villages.
 - The reason given for a bad report or withdrawal, the counts in `progress` other than `open`, `deferred` and `interviewed`, and the crossing to Rust.
 - Refusing damaged saves, and reading those that are older or laid out differently, including that an older one has no limit on waiting.
 

@@ -126,15 +126,27 @@ TooFewTimes is Shown {
 }
 
 // Replaces the times of day at which the team works. A team that drops one has to call this, or a
-// household's last attempt may wait for that time for good.
+// household's last attempt may wait for that time for good. A household that has had its attempts,
+// but none at the time that its neighbors gave, is open only while the team works then.
 export fn Village.set_working_times(edit self, times: [TimeOfDay]) fails TooFewTimes {
   claim succeeds == (TimeOfDay.all.count(time => times.has(time)) >= old @protocol.times_of_day)
   claim if succeeds { @protocol.working_times == times }
   claim if fails { identical(self, old self) }
 
-  // Attempts, appointments and open visits all stand, and nobody is closed or reopened.
+  // Attempts, appointments and open visits all stand. A household is closed only if the untried
+  // time that its neighbors gave is dropped, and reopened only if that time is added.
   claim identical(self, Village { ..old self, protocol: @protocol })
-  claim every number: HouseholdNumber { @status(number) == (old self).status(number) }
+  claim every number: HouseholdNumber {
+    match ((old self).status(number), @status(number)) {
+      (some(:waiting), some(:unreachable)) => any time in old @protocol.working_times {
+        @households[number].is_owed_a_try_at(time) and not times.has(time)
+      }
+      (some(:unreachable), some(:waiting)) => any time in times {
+        @households[number].is_owed_a_try_at(time) and not (old @protocol).working_times.has(time)
+      }
+      (before, after) => before == after
+    }
+  }
 
   required = @protocol.times_of_day
   if TimeOfDay.all.count(time => times.has(time)) < required { fail TooFewTimes { required } }
@@ -340,7 +352,7 @@ export fn Village.assign(edit self, slot: Slot, team: [Interviewer]) -> Plan fai
     every visit in result.visits {
       (old @households).get(visit.household) is some(household)
         and household.batch <= @released_batches
-        and dispatch.is_proper(visit, household, slot, team)
+        and dispatch.is_proper(visit, household, slot, @protocol, team)
     }
   }
 

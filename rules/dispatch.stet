@@ -31,7 +31,7 @@ pub fn choose_visits(
     households.get(visit.household) is some(household)
       and household.batch <= released_batches
       and household.status_with_no_limit(protocol) is :waiting | :booked(_) | :travelling(_)
-      and is_proper(visit, household, slot, team)
+      and is_proper(visit, household, slot, protocol, team)
   }
 
   claim if not protocol.working_times.has(slot.time) {
@@ -100,7 +100,7 @@ fn find_due(
       and household.batch <= released_batches
       and household.status_with_no_limit(protocol) is :waiting | :booked(_) | :travelling(_)
       and household.may_be_visited(slot)
-      and timing.is_true_purpose(one.purpose, household, slot)
+      and timing.is_true_purpose(one.purpose, household, slot, protocol)
       and (protocol.working_times.has(slot.time) or timing.has_asked_for(household, slot))
   }
 
@@ -174,11 +174,17 @@ pub fn give_out(edit households: Households, visits: [Visit]) {
 
 // The household may be visited in the slot for that purpose, and the interviewer speaks its
 // language.
-pub spec fn is_proper(visit: Visit, household: Household, slot: Slot, team: [Interviewer]) -> Bool {
+pub spec fn is_proper(
+  visit: Visit,
+  household: Household,
+  slot: Slot,
+  protocol: Protocol,
+  team: [Interviewer],
+) -> Bool {
   visit.slot == slot
     and visit.earlier_hand_backs == household.hand_backs
     and household.may_be_visited(slot)
-    and timing.is_true_purpose(visit.purpose, household, slot)
+    and timing.is_true_purpose(visit.purpose, household, slot, protocol)
     and any interviewer in team {
       interviewer.id == visit.interviewer and interviewer.can_interview(household.languages())
     }

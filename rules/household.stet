@@ -197,7 +197,8 @@ pub fn Household.status_with_no_limit(self, protocol: Protocol) -> Status {
   if @open_visit is some(visit) { return :assigned(visit) }
   if @governing_trip() is some(back) { return :travelling(back) }
   if @appointment() is some(slot) { return :booked(slot) }
-  if @shortfall(protocol).is_none() { :unreachable } else { :waiting }
+  is_tried_enough = @shortfall(protocol).is_none() and @untried_return(protocol) is none
+  if is_tried_enough { :unreachable } else { :waiting }
 }
 
 pub fn Household.shortfall(self, protocol: Protocol) -> Shortfall {
@@ -264,16 +265,29 @@ pub fn Household.expected_back(self) -> Slot? {
     }
   }
 
+  (asked, time) = try @neighbors_word()
+  date = if Int(time) < Int(asked.time) { try asked.date.plus_days(1) } else { asked.date }
+  Slot { date, time }
+}
+
+// Returns the time of day that neighbors gave last, if the team works then and no miss that counts
+// was then.
+pub fn Household.untried_return(self, protocol: Protocol) -> TimeOfDay? {
+  claim every time: TimeOfDay {
+    (result == time) == (protocol.working_times.has(time) and @is_owed_a_try_at(time))
+  }
+
+  (_, time) = try @neighbors_word()
+  is_tried = @misses().any(miss => miss.time == time)
+  if protocol.working_times.has(time) and not is_tried { time } else { none }
+}
+
+// Returns the slot in which neighbors last gave a time of return, and that time.
+fn Household.neighbors_word(self) -> (Slot, TimeOfDay)? {
   told = try @latest(tells_return)
   :away(Absence { back: some(time), .. }) =
     told.outcome else panic("only absences with a time were searched")
-  date = if Int(time) < Int(told.slot.time) {
-    try told.slot.date.plus_days(1)
-  } else {
-    told.slot.date
-  }
-
-  Slot { date, time }
+  (told.slot, time)
 }
 
 // Returns the slots in which the household was found away since it last made an appointment or
@@ -490,6 +504,7 @@ pub spec fn Household.slots_away(self) -> Int {
 }
 
 spec fn Household.days_away(self) -> Int {
+  opaque
   Set.of(@reports.filter(report => @counts(report)).map(report => report.slot.date)).size
 }
 

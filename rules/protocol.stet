@@ -6,7 +6,8 @@ pub type AtLeastTwo = Int where it >= 2
 
 // The survey's rules for revisits. A household is unreachable once it has been found away as often
 // as `attempts`, `times_of_day` and `days` all ask, since it last made an appointment or needed
-// another language, and since it was due back from any trip.
+// another language, and since it was due back from any trip. If the time that its neighbors gave
+// last is a working time, one of those misses has to be then.
 pub data Protocol {
   // Knocking twice in one slot is one attempt.
   attempts: AtLeastTwo = 4,

@@ -2,7 +2,7 @@
 import ./household { Household }
 import ./protocol { Protocol }
 import ./rhythm { Rhythm }
-import ./slot { Slot, TimeOfDay }
+import ./slot { Slot }
 import ./visit { Purpose }
 
 // Most visits are put off for a better time for no more days than this, since the team may be too
@@ -34,7 +34,7 @@ pub fn purpose_of_visit(
     protocol.working_times.has(slot.time) or has_asked_for(household, slot)
   }
 
-  claim if result is some(purpose) { is_true_purpose(purpose, household, slot) }
+  claim if result is some(purpose) { is_true_purpose(purpose, household, slot, protocol) }
 
   status = household.status_with_no_limit(protocol)
   is_working_time = protocol.working_times.has(slot.time)
@@ -49,6 +49,16 @@ pub fn purpose_of_visit(
   last_visit = household.last_visit() else return :first_visit
   if not last_visit.is_before(slot) { return none }
   if household.awaits_speaker() { return :language_callback }
+
+  // The time that neighbors gave has come by any later slot at that time of day.
+  prove if household.is_owed_a_try_at(slot.time) and household.expected_back() is some(back) {
+    back.time == slot.time and back.number() < last_visit.number() + 4
+  }
+
+  prove if household.is_owed_a_try_at(slot.time) and household.expected_back() is some(back) {
+    not slot.is_before(back)
+  }
+
   if is_time_to_revisit(household, last_visit, slot, protocol, rhythm) { :revisit } else { none }
 }
 
@@ -59,16 +69,28 @@ fn is_time_to_revisit(
   protocol: Protocol,
   rhythm: Rhythm,
 ) -> Bool {
-  misses = household.misses()
-  if not protocol.is_worth_an_attempt(misses, slot) { return false }
+  claim if household.was_tried_as_required(protocol) {
+    result
+      == (protocol.working_times.has(slot.time)
+        and household.is_owed_a_try_at(slot.time)
+        and if household.expected_back() is some(back) { not slot.is_before(back) })
+  }
+
   if household.expected_back() is some(back) and slot.is_before(back) { return false }
 
-  // The attempt that would close a household waits for its best time, however long that takes. An
-  // untried time that neighbors gave is best, or only those who keep the usual hours would be
-  // found.
+  // After its required attempts, a household is open only for the time that neighbors gave.
+  if household.shortfall(protocol).is_none() {
+    return household.untried_return(protocol) == slot.time
+  }
+
+  misses = household.misses()
+  if not protocol.is_worth_an_attempt(misses, slot) { return false }
+
+  // The last required attempt waits for its best time, however long that takes. An untried time
+  // that neighbors gave is best, or only those who keep the usual hours would be found.
   score = timeliness(household, slot, protocol, rhythm)
   if protocol.shortfall(misses + [slot]).is_none() {
-    return if untried_return(household, protocol) is some(time) {
+    return if household.untried_return(protocol) is some(time) {
       slot.time == time
     } else {
       score >= 1.0
@@ -76,14 +98,6 @@ fn is_time_to_revisit(
   }
 
   score >= fair_timeliness or slot.days_since(last_visit) > patience_days
-}
-
-// Returns the time of day that neighbors gave last, if the team works then and no miss that counts
-// was then.
-fn untried_return(household: Household, protocol: Protocol) -> TimeOfDay? {
-  time = try household.expected_back()?.time
-  is_tried = household.misses().any(miss => miss.time == time)
-  if protocol.working_times.has(time) and not is_tried { time } else { none }
 }
 
 // Compares this slot with the best time of day at which the team could usefully come, and is 1 if
@@ -129,20 +143,28 @@ spec fn is_due_back(household: Household, slot: Slot) -> Bool {
 }
 
 // These visits never wait for a better time: an appointment at its time of day, and in the working
-// times a first visit, a language callback and a return visit. Being deferred makes no difference.
+// times a first visit, a language callback, a return visit, and after the required attempts a
+// revisit at the time that neighbors gave. Being deferred makes no difference.
 pub spec fn is_owed_this_slot(household: Household, slot: Slot, protocol: Protocol) -> Bool {
   opaque
   match household.status(protocol) {
     :booked(_) | :travelling(_) | :deferred(_) => has_asked_for(household, slot)
       or (protocol.working_times.has(slot.time) and is_due_back(household, slot))
     :waiting => protocol.working_times.has(slot.time)
-      and (household.reports.is_empty() or household.is_owed_a_speaker())
+      and (household.reports.is_empty()
+        or household.is_owed_a_speaker()
+        or (household.was_tried_as_required(protocol) and household.is_owed_a_try_at(slot.time)))
       and every report in household.reports { report.slot.is_before(slot) }
     else => false
   }
 }
 
-pub spec fn is_true_purpose(purpose: Purpose, household: Household, slot: Slot) -> Bool {
+pub spec fn is_true_purpose(
+  purpose: Purpose,
+  household: Household,
+  slot: Slot,
+  protocol: Protocol,
+) -> Bool {
   opaque
   (purpose is :return_visit or household.governing_trip() is none) and match purpose {
     :appointment => household.appointment() == slot
@@ -153,6 +175,7 @@ pub spec fn is_true_purpose(purpose: Purpose, household: Household, slot: Slot) 
       and not household.reports.is_empty()
       and not household.is_owed_a_speaker()
       and if household.expected_back() is some(back) { not slot.is_before(back) }
+      and if household.was_tried_as_required(protocol) { household.is_owed_a_try_at(slot.time) }
     :first_visit => household.reports.is_empty()
   }
 }

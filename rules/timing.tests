@@ -1,5 +1,6 @@
 import random
 import ./report { Absence, Outcome }
+import ./slot { TimeOfDay }
 import /tests/helpers { away, on_day, visited }
 
 fn any_slot(edit rng: random.Rng, first_day: Int) -> Slot {

@@ -1,6 +1,8 @@
 // A household isn't given up on until it has been tried at the time that its neighbors gave last.
+import time
 import /revisit { Village }
 import /rules/household { Status }
+import /rules/protocol { Protocol }
 import /rules/report { Absence, HouseholdNumber }
 import /rules/slot { Slot, TimeOfDay }
 import /rules/team { Interviewer }
@@ -80,4 +82,12 @@ test "a miss at the neighbors' time from before the household answered doesn't c
   now = on_day(2, :evening)
   expect village.record(visited(101, on_day(0, :midday), away), now) == :unreachable
   expect village.record(visited(101, on_day(0, :evening), :needs_language("lug")), now) == :waiting
+}
+
+test "the neighbors' time holds even on the last day of the calendar" {
+  var village = village_of_101(Protocol { attempts: 2, times_of_day: 2, days: 1 })
+  date = time.Date { year: 9999, month: 12, day: 31 }
+  expect date.plus_days(1) is none
+  expect miss(edit village, Slot { date, time: :midday }, :evening) == :waiting
+  expect miss(edit village, Slot { date, time: :evening }, :morning) == :waiting
 }
