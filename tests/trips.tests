@@ -100,17 +100,21 @@ test "a trip that was cancelled or replaced doesn't keep later misses from count
   var village = village_of_101()
   _ = report(edit village, on_day(0, :morning), travelling_until(6))
   correction = each(travelling_until(1), :needs_language("teo"), :appointment(on_day(1, :morning)))
-  _ = report(edit village, on_day(0, each(:morning, :evening)), correction)
+  at = each(TimeOfDay.morning, :evening)
+  _ = report(edit village, on_day(0, at), correction)
   for miss in required_misses(101) { _ = village.record(miss, miss.slot) }
-  expect village.status(HouseholdNumber(101)) == :unreachable
+
+  trip_stands = correction is :needs_language(_) and at == :morning
+  expect village.status(HouseholdNumber(101))
+    == if trip_stands { Status.travelling(date_of(6)) } else { Status.unreachable }
 }
 
-test "an answer cancels a trip from its own slot or an earlier one, whichever report came first" {
+test "an appointment cancels a trip from its slot on, and a language barrier from the next" {
   var village = village_of_101()
   agreed = on_day(2, :evening)
-  (outcome, status) = each(
-    (Outcome.needs_language("teo"), Status.waiting),
-    (Outcome.appointment(agreed), Status.booked(agreed)),
+  (outcome, cancels_from, status) = each(
+    (Outcome.needs_language("teo"), TimeOfDay.afternoon, Status.waiting),
+    (Outcome.appointment(agreed), TimeOfDay.midday, Status.booked(agreed)),
   )
   answered = each(TimeOfDay.all)
   reports: List<Report> = [
@@ -119,7 +123,61 @@ test "an answer cancels a trip from its own slot or an earlier one, whichever re
   ]
   for one in each(reports, reports.reversed()) { _ = village.record(one, on_day(1, :evening)) }
   expect village.status(HouseholdNumber(101))
-    == if answered == :morning { Status.travelling(date_of(5)) } else { status }
+    == if Int(answered) < Int(cancels_from) { Status.travelling(date_of(5)) } else { status }
+}
+
+const no_ateso = interviewer(1, ["lug"], 4)
+const translator = interviewer(2, ["lug", "teo"], 4)
+
+// On the morning of day 1, interviewer 2 hears that household 101 is away until day 5.
+const translated_trip = Report {
+  ..visited(101, on_day(1, :morning), travelling_until(5)),
+  interviewer: translator.id,
+}
+
+test "a trip that was heard of through a translator holds, and so does the language" {
+  var village = village_of_101()
+  reports: List<Report> = [
+    visited(101, translated_trip.slot, :needs_language("teo")),
+    translated_trip,
+  ]
+  for one in each(reports, reports.reversed()) { _ = village.record(one, one.slot) }
+  expect village.outstanding().map(one => (one.status, one.languages, one.attempts))
+    == [(:travelling(date_of(5)), ["teo"], 0)]
+
+  both = [no_ateso, translator]
+  for slot in [on_day(1, :midday), on_day(4, :evening)] {
+    expect village.assign(slot, both) == empty
+  }
+
+  expect village.assign(on_day(5, :morning), [no_ateso]).left_over
+    == [LeftOver { household: HouseholdNumber(101), purpose: :return_visit, obstacle: :no_speaker }]
+  expect village.assign(on_day(5, :morning), both).visits
+      .map(visit => (visit.interviewer, visit.purpose))
+    == [(translator.id, :return_visit)]
+}
+
+test "a colleague's trip outlasts a language barrier in its slot, but not a later one or a booking" {
+  var village = village_of_101()
+  _ = village.record(translated_trip, translated_trip.slot)
+  agreed = on_day(2, :evening)
+  (at, outcome, status) = each(
+    (TimeOfDay.morning, Outcome.needs_language("teo"), Status.travelling(date_of(5))),
+    (TimeOfDay.midday, Outcome.needs_language("teo"), Status.waiting),
+    (TimeOfDay.morning, Outcome.appointment(agreed), Status.booked(agreed)),
+  )
+  expect report(edit village, on_day(1, at), outcome) == status
+}
+
+// A barrier, `translated_trip` and four misses, as they were saved by a build that took the trip
+// for cancelled. Don't write this file again.
+const closed_while_travelling: Str = embed "saves/closed_while_travelling.json"
+
+test "loading an earlier save reopens a household that was closed while it was travelling" {
+  expect Village.load(closed_while_travelling)
+      .outstanding()
+      .map(one => (one.status, one.languages, one.attempts))
+    == [(:travelling(date_of(5)), ["teo"], 0)]
 }
 
 fn booked_and_then_travelling_until(day: Int) -> Village {
