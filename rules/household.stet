@@ -147,7 +147,18 @@ pub fn Household.status(self, protocol: Protocol) -> Status {
     @was_away_at_two_times_from(back)
   }
 
-  // Nor is anybody written off while we've been told when to come, and could, and haven't.
+  // If a trip is the last that we heard, it's waited for, whatever else was reported in its slot.
+  claim if result is :waiting | :unreachable {
+    every at, trip in @reports {
+      if trip.outcome is :travelling(back)
+          and @is_latest(at, report => report.outcome is :travelling(_))
+          and trip.slot.date < back {
+        @has_booked_in(trip.slot) or any later in @reports { trip.slot.is_before(later.slot) }
+      }
+    }
+  }
+
+  // Nobody is written off while we've been told when to come, and could, and haven't.
   claim if result is :unreachable {
     every time in protocol.working_times { not @is_owed_a_try_at(time) }
   }
@@ -329,7 +340,8 @@ fn Household.return_date(self) -> Date? {
   claim every at, trip in @reports {
     if trip.outcome is :travelling(back)
         and @is_latest(at, report => report.outcome is :travelling(_)) {
-      result == if @has_answered_since(trip.slot) { none } else { back }
+      result
+        == if @has_answered_after(trip.slot) or @has_booked_in(trip.slot) { none } else { back }
     }
   }
 
@@ -454,10 +466,14 @@ spec fn Household.is_beyond_limit(self, date: Date, protocol: Protocol) -> Bool 
     and date.day_number() > earliest + limit
 }
 
-spec fn Household.has_answered_since(self, slot: Slot) -> Bool {
+spec fn Household.has_answered_after(self, slot: Slot) -> Bool {
   any answer in @reports {
-    answer.outcome is :appointment(_) | :needs_language(_) and slot.number() <= answer.slot.number()
+    answer.outcome is :appointment(_) | :needs_language(_) and slot.number() < answer.slot.number()
   }
+}
+
+spec fn Household.has_booked_in(self, slot: Slot) -> Bool {
+  any booking in @reports { booking.outcome is :appointment(_) and booking.slot == slot }
 }
 
 pub spec fn Household.was_tried_as_required(self, protocol: Protocol) -> Bool {

@@ -54,6 +54,9 @@ fn Model.visit(edit self, tick: Int, heard: [News]) {
   @first_day = @first_day else day_of(tick)
   if @booking is some(agreed) and agreed <= tick { @booking = none }
   if @trip is some(back) and back <= day_of(tick) { @is_on_trip = false }
+
+  // A barrier is met before anything else in its slot can be understood.
+  if heard.has(:barrier) { @forget_trip() }
   for news in heard {
     match news {
       :miss => @misses.push(tick)
@@ -66,11 +69,13 @@ fn Model.visit(edit self, tick: Int, heard: [News]) {
     }
   }
 
-  if heard.any(news => news is :barrier | :booking(_)) {
-    @misses.clear()
-    @trip = none
-    @is_on_trip = false
-  }
+  if heard.any(news => news is :barrier | :booking(_)) { @misses.clear() }
+  if heard.any(news => news is :booking(_)) { @forget_trip() }
+}
+
+fn Model.forget_trip(edit self) {
+  @trip = none
+  @is_on_trip = false
 }
 
 // Every test here asks for two attempts, at two times of day, on any dates.
@@ -134,6 +139,14 @@ test "trips, appointments and the limit give the model's status and attempts" (s
     check_status(knocks, none)
     check_status(knocks, rng.below(8))
   }
+}
+
+test "any three reports from two neighboring slots give the model's status and attempts" {
+  kinds: List<News> = [:miss, :barrier, :booking(6), :trip(2), :trip(4)]
+  choices = [0, 1].flat_map(tick => kinds.map(news => Knock { tick, news }))
+  var knocks = List<Knock>()
+  for _ in 0..3 { knocks.push_unique(each(choices)) }
+  check_status(knocks, none)
 }
 
 test "the limit changes no plan, and nobody is sent before a return date" (seed: u32) {
