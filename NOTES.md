@@ -33,7 +33,7 @@
 - An appointment beyond that limit is turned away, so the team has to agree on an earlier date or report `unable`. If the visit is handed back instead, the household is given out again at once. A household may make any number of appointments.
 - The appointment made last stands until the household is visited in that slot or later. A missed one is offered again at the same time of day, and after two days at any working time.
 - A trip's return date has to be later than its visit's date, and may be any distance ahead.
-- A household's trip is the one reported from the latest slot. An earlier one has no more effect, even if its return date was later. An appointment made, or a language barrier met, in the trip's slot or a later one cancels it. Otherwise it stands until the household is visited on the return date or later.
+- A household's trip is the one reported from the latest slot. An earlier one has no more effect, even if its return date was later. An appointment made in the trip's slot or a later one cancels it, and so does a language barrier met in a later slot. Within one slot, in either order, the trip and the language both hold. Otherwise it stands until the household is visited on the return date or later.
 - While its trip stands, a household is `travelling`, which is open. From the return date on, it's due a return visit at any working time, even if it was owed a language callback when it left.
 - If an appointment and a trip both stand, only the one with the later date governs, and on a tie the appointment.
 - A household is `deferred` if the appointment or trip that governs is for more than `waiting_days` after its earliest recorded visit, even a miss, by dates alone. An outcome that ends the work, or an open visit, comes first. The limit is 0 or more, or there's none, as in every village that was saved before there were limits.

@@ -64,7 +64,7 @@ The field program has six duties:
 A household is `Unreachable` once it has been missed as often as the protocol requires: by default four times, at three times of day, on two days. But it stays `Waiting` while the time of day that neighbors gave last is a working time at which it has no miss that counts. After its required attempts it's revisited only at that time of day, and no sooner than they said. So loading a save from an earlier version may reopen a household, though a batch that was released for it stays released.
 
 ## Trips, and how long the team waits
-Report `Outcome::Travelling(date)` for a household that's away until a later date. It's then `Travelling`, its misses before that date don't count, and from that date on it's due a return visit. An appointment or a language barrier, in the same slot or a later one, cancels the trip.
+Report `Outcome::Travelling(date)` for a household that's away until a later date. It's then `Travelling`, its misses before that date don't count, and from that date on it's due a return visit. An appointment in the same slot or a later one cancels the trip, and so does a language barrier in a later slot. With a barrier in the same slot, as when it took a translator to hear of the trip, both the trip and the language hold, in earlier saves too.
 
 **A mistyped return date can't be noticed,** as long as it's later than the visit, since a trip may be of any length. **A later report replaces it:** report the trip again with the right date, from the same slot or a later one, or withdraw the mistyped report. If the right report was already recorded before the mistyped one, sending it again does nothing, so withdraw. A miss doesn't correct it, and nobody is sent there before the mistyped date, so look over the dates in `outstanding()`.
 
@@ -92,7 +92,7 @@ A released household is *open* while it's waiting, booked, travelling or assigne
 - **Leaving.** A team is told to leave exactly when no household is open, and either the target is met or every batch has been released. So it may leave deferred households behind.
 - **Languages.** A household's languages are those that the sample listed, until the latest one heard at the door replaces them. If any is known, it's given only to an interviewer who speaks one of them.
 - **Appointments.** The appointment made last stands until the household is visited in that slot or later, and the household isn't given out before it. Slots are ordered by the calendar.
-- **Trips.** A household's trip is the one from the latest slot, and within a slot the last recorded. An appointment or a language barrier in that slot or a later one cancels it. Otherwise it stands until the household is visited on the return date or later, and the household isn't given out before that date. If an appointment stands too, the later date governs, and on a tie the appointment.
+- **Trips.** A household's trip is the one from the latest slot, and within a slot the last recorded. An appointment in that slot or a later one cancels it, and so does a language barrier in a later slot. Otherwise it stands until the household is visited on the return date or later, and the household isn't given out before that date. If an appointment stands too, the later date governs, and on a tie the appointment.
 - **Deferring.** Unless its work has ended or a visit is open, a household is deferred exactly when the appointment or trip that governs is more than `waiting_days` after its earliest recorded visit. The date is one that was reported for it. The limit changes no other status.
 - **Outstanding.** A household is listed exactly when it's open or deferred. Each has its status, its languages and the number of slots with a miss that counts.
 - **Open visits.** A household is never given to two interviewers in one plan, or given out while it's closed or has an open visit. A visit ends exactly when that very visit is handed back, its interviewer reports for its slot or a later one, or anybody's report ends the work there. An ended visit stays ended, even if its report is withdrawn, and handing it back never ends a later visit, even one by the same interviewer in the same slot.

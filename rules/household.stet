@@ -333,8 +333,8 @@ pub fn Household.appointment(self) -> Slot? {
   if @reports.all(report => report.slot.is_before(slot)) { slot } else { none }
 }
 
-// Returns when the household is due back from its latest trip, even if that's over. An appointment
-// or a language barrier in that slot or since cancels the trip, since somebody was home.
+// Returns when the household is due back from its latest trip, even if that's over, unless it was
+// cancelled.
 fn Household.return_date(self) -> Date? {
   claim if not @reports.any(report => report.outcome is :travelling(_)) { result is none }
   claim every at, trip in @reports {
@@ -347,8 +347,14 @@ fn Household.return_date(self) -> Date? {
 
   trip = try @latest(is_trip)
   :travelling(back) = trip.outcome else panic("only trips were searched")
-  is_cancelled = @reports.any(report => is_answer(report) and not report.slot.is_before(trip.slot))
-  if is_cancelled { none } else { back }
+  if @reports.any(report => cancels_trip(report, trip.slot)) { none } else { back }
+}
+
+// An appointment or a language barrier shows that somebody was home. But a barrier in the slot in
+// which we heard of the trip may only mean that it took a translator to hear of it.
+fn cancels_trip(report: Report, heard: Slot) -> Bool {
+  (is_booking(report) and not report.slot.is_before(heard))
+    or (is_barrier(report) and heard.is_before(report.slot))
 }
 
 // Returns the trip's return date, unless the household has been visited on that date or since, or
