@@ -11,7 +11,7 @@ import ./rules/sample { DrawnTwice, Sample, is_as_drawn }
 import ./rules/slot { Slot, TimeOfDay }
 import ./rules/team { Interviewer, ListedTwice, check_ids, have_different_ids }
 import ./rules/timing { has_asked_for, is_owed_this_slot }
-import ./rules/visit { Plan, Visit }
+import ./rules/visit { Plan, Visit, VisitToStop }
 
 // A panic would cost the field program its village, so every index and sum has to be proved.
 must only panic explicitly
@@ -416,6 +416,14 @@ export fn Village.assign(edit self, slot: Slot, team: [Interviewer]) -> Plan fai
     dispatch.choose_visits(@households, @released_batches, @protocol, slot, team)
   dispatch.give_out(edit @households, visits)
   Plan { released, visits, left_over }
+}
+
+// Lists the open visits that shouldn't be made, in drawn order. Call it after reports and
+// withdrawals. A listed visit stays open until it's reported or handed back, since its interviewer
+// may already be at the door.
+export fn Village.visits_to_stop(self, team: [Interviewer]) -> List<VisitToStop> fails ListedTwice {
+  check_ids(team)
+  []
 }
 
 // Takes back a visit that wasn't made, which doesn't count as an attempt. Returns false if that

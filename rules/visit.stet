@@ -45,3 +45,15 @@ pub data Plan {
   visits: List<Visit>,
   left_over: List<LeftOver>,
 }
+
+// Why an open visit shouldn't be made. If several apply, the first is given.
+pub type StopReason =
+  // Its slot is before the household's standing appointment.
+  | before_appointment
+  // Its date is before the return date of the household's standing trip.
+  | before_return
+  // Its interviewer speaks none of the household's known languages.
+  | no_shared_language
+
+// An open visit, just as it was given out, that goes against what we know now.
+pub data VisitToStop { visit: Visit, reason: StopReason }
