@@ -422,6 +422,32 @@ export fn Village.assign(edit self, slot: Slot, team: [Interviewer]) -> Plan fai
 // withdrawals. A listed visit stays open until it's reported or handed back, since its interviewer
 // may already be at the door.
 export fn Village.visits_to_stop(self, team: [Interviewer]) -> List<VisitToStop> fails ListedTwice {
+  claim succeeds == have_different_ids(team)
+
+  // Every open visit that goes against an appointment, a trip or a language is listed, and no
+  // other.
+  claim if succeeds {
+    result.map(one => one.visit)
+      == @households.values()
+        .filter_map(
+          household => if household.open_visit is some(visit)
+              and dispatch.is_wrong(visit, household, team) {
+            visit
+          } else {
+            none
+          }
+        )
+  }
+
+  claim if succeeds {
+    every one in result {
+      any _, household in @households {
+        household.open_visit == one.visit
+          and dispatch.is_first_reason(one.reason, one.visit, household, team)
+      }
+    }
+  }
+
   check_ids(team)
   []
 }

@@ -6,7 +6,7 @@ import ./rhythm { Rhythm }
 import ./slot { Slot }
 import ./team { Interviewer, pair_up }
 import ./timing
-import ./visit { LeftOver, Obstacle, Purpose, Visit }
+import ./visit { LeftOver, Obstacle, Purpose, StopReason, Visit }
 
 pub type Households = Map<HouseholdNumber, Household>
 
@@ -188,6 +188,43 @@ pub spec fn is_proper(
     and any interviewer in team {
       interviewer.id == visit.interviewer and interviewer.can_interview(household.languages())
     }
+}
+
+pub spec fn is_wrong(visit: Visit, household: Household, team: [Interviewer]) -> Bool {
+  is_before_appointment(visit, household)
+    or is_before_return(visit, household)
+    or has_no_shared_language(visit, household, team)
+}
+
+pub spec fn is_first_reason(
+  reason: StopReason,
+  visit: Visit,
+  household: Household,
+  team: [Interviewer],
+) -> Bool {
+  match reason {
+    :before_appointment => is_before_appointment(visit, household)
+    :before_return =>
+      is_before_return(visit, household) and not is_before_appointment(visit, household)
+    :no_shared_language => has_no_shared_language(visit, household, team)
+      and not is_before_appointment(visit, household)
+      and not is_before_return(visit, household)
+  }
+}
+
+spec fn is_before_appointment(visit: Visit, household: Household) -> Bool {
+  household.appointment() is some(agreed) and visit.slot.number() < agreed.number()
+}
+
+spec fn is_before_return(visit: Visit, household: Household) -> Bool {
+  household.standing_trip() is some(back) and visit.slot.date.day_number() < back.day_number()
+}
+
+spec fn has_no_shared_language(visit: Visit, household: Household, team: [Interviewer]) -> Bool {
+  not household.languages().is_empty() and any interviewer in team {
+    interviewer.id == visit.interviewer
+      and every language in interviewer.languages { not household.languages().has(language) }
+  }
 }
 
 pub spec fn are_to_different_households(visits: [Visit]) -> Bool {

@@ -8,6 +8,7 @@ import /rules/protocol { Protocol }
 import /rules/report { HouseholdNumber, Outcome }
 import /rules/sample { Sample }
 import /rules/slot { Slot, TimeOfDay }
+import /rules/visit { StopReason, VisitToStop }
 import ./helpers { away, date_of, drawn, interviewer, on_day, travelling_until, visited }
 
 // Ticks count the slots from the morning of day 1.
@@ -172,5 +173,33 @@ test "the limit changes no plan, and nobody is sent before a return date" (seed:
 
     expect purposes.has(:return_visit)
       == (model.status(none) is :travelling(back) and back <= now.date and times.has(now.time))
+  }
+}
+
+test "a visit that's out is listed just when the news goes against it" (seed: u32) {
+  var rng = random.new(seed), village = village_after([], rng.below(8)), knocks = List<Knock>()
+  tick = rng.below(last_tick + 12)
+  team = [interviewer(2, ["lug"], 1)]
+  visit = village.assign(slot_at(tick), team).visits[0]
+  for _ in 0..20 {
+    if rng.below(3) == 0 and not knocks.is_empty() {
+      mistake = knocks.remove(rng.below(knocks.size))
+      _ = village.withdraw(visited(1, slot_at(mistake.tick), mistake.outcome()))
+    } else {
+      knock = any_knock(edit rng)
+      knocks.push_unique(knock)
+      _ = village.record(visited(1, slot_at(knock.tick), knock.outcome()), slot_at(last_tick))
+    }
+
+    model = Model(knocks)
+    var reasons = List<StopReason>()
+    if model.booking is some(agreed) and tick < agreed { reasons.push(:before_appointment) }
+    if model.is_on_trip and model.trip is some(back) and day_of(tick) < back {
+      reasons.push(:before_return)
+    }
+
+    if knocks.any(knock => knock.news is :barrier) { reasons.push(:no_shared_language) }
+    expect village.visits_to_stop(team)
+      == reasons.first_items(1).map(reason => VisitToStop { visit, reason })
   }
 }
