@@ -18,6 +18,7 @@
 12. A report that has been withdrawn counts for nothing, unless it's sent again.
 13. A withdrawal removes that one report and no other, and never takes back a released batch.
 14. No household is closed as unreachable while the time that neighbors gave last is an untried working time, which is one with no miss that counts.
+15. Every open visit that goes against an appointment, a trip or a language is listed as one to stop, and no other.
 
 ## Other rules
 - Each village is given a protocol. The default is four attempts, at three times of day, on two days, and a wait of at most 7 days. Only its working times can be changed afterward. They may be listed in any order, and a repeat counts once.

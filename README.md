@@ -45,6 +45,7 @@ A *slot* is a local date and one of four times of day: morning, midday, afternoo
 | `assign(slot, team)` | Releases any reserves that are needed, and gives out visits. It also lists households that were due but had no speaker or no room. |
 | `record(report, now)` | Takes a visit's outcome. Reports may come late, twice or out of order. A new miss, trip, appointment or language barrier is turned away if it's dated more than 21 days before `now`. |
 | `withdraw(report)` | Takes back one report, however old, given just as it was recorded, and returns the household's new status. A household's only refusal can't be withdrawn. |
+| `visits_to_stop(team)` | Lists the open visits that shouldn't be made, in drawn order, each just as it was given out and with its reason. It changes nothing. |
 | `hand_back(visit)` | Takes back a visit that wasn't made, given just as `assign` returned it. It may come late or twice. |
 | `status(household)` | Says where one household stands, with its appointment, date or open visit. |
 | `progress()` | Counts the outcomes, with deferred households apart, and says `Stay`, `Leave` or `LeaveShort`. |
@@ -52,11 +53,12 @@ A *slot* is a local date and one of four times of day: morning, midday, afternoo
 | `chance_at_home(whereabouts, time)` | Shows what has been learned about the fields and the market. |
 | `save()`, `load(text)` | Turn the village into JSON with a checksum, and back. |
 
-The field program has six duties:
+The field program has seven duties:
 - **Call `assign` at each of the protocol's working times,** and for any appointment outside them. A household's last attempt waits for its best working time. Outside the working times, a plan has only households that asked for that time of day.
 - **Call `set_working_times` if the team drops a time of day.** Otherwise a last attempt can wait for that time for good, and the team is never told to leave.
 - **Report or hand back every visit.** Until then the household isn't given out again, and the team can't leave. If a report is turned away as too old, and its date is right, hand the visit back.
 - **Drop a visit from an interviewer's list once its household is no longer `Assigned` that visit,** as when a refusal comes in from somebody else.
+- **Check `visits_to_stop` after reports and withdrawals, and hand back the visits that were stopped.** Check after loading a save from an earlier version too.
 - **Stop its phones from resending a report that has been withdrawn.** The library doesn't remember it, so if it's sent again it's treated as a new report.
 - **Keep one copy of each village, and store `save()` after each change.** An older copy doesn't know who has declined since.
 
@@ -71,6 +73,14 @@ Report `Outcome::Travelling(date)` for a household that's away until a later dat
 The protocol's `waiting_days` is `Some(7)` by default, and `None` for no limit. It can't be changed, and a village that was saved before there were limits has none. A household is `Deferred` if its appointment or return is more than that many days after its earliest recorded visit. It then doesn't keep the team or hold back reserves, but a team that's still there, or comes back, is sent to it as usual. `Deferred` gives only the date, so the field program has to remember the time of an appointment that's outside the working times.
 
 **The wait runs from the earliest recorded visit, even a miss.** So a household that's first found after the limit is deferred by any appointment, even one for that day.
+
+## Visits that have become wrong
+A colleague's report or a withdrawal can make a visit wrong while it's out. `visits_to_stop(team)` lists each such visit, with the first `StopReason` that applies:
+1. `BeforeAppointment`: its slot is before the household's standing appointment.
+2. `BeforeReturn`: its date is before the return date of the household's standing trip.
+3. `NoSharedLanguage`: its interviewer is in that team, the household has a known language, and they share none. So pass everybody who is out, even if they have no room left.
+
+A team that lists somebody twice is refused, as it is by `assign`. A listed visit stays open, and its household `Assigned`, since the interviewer may already be at the door. Hand it back once you've stopped them, or report it if they've made it.
 
 ## Taking back a mistake
 Give `withdraw` the report's household, interviewer, slot and outcome, just as they were recorded. A report that was sent several times takes one withdrawal. Statuses, languages, attempts, progress, later plans and what the village has learned then come from the reports that remain, in the order that they were recorded. So a closed household may be open again, or an open one closed, and a team that was told to leave may have to stay.
@@ -96,14 +106,15 @@ A released household is *open* while it's waiting, booked, travelling or assigne
 - **Deferring.** Unless its work has ended or a visit is open, a household is deferred exactly when the appointment or trip that governs is more than `waiting_days` after its earliest recorded visit. The date is one that was reported for it. The limit changes no other status.
 - **Outstanding.** A household is listed exactly when it's open or deferred. Each has its status, its languages and the number of slots with a miss that counts.
 - **Open visits.** A household is never given to two interviewers in one plan, or given out while it's closed or has an open visit. A visit ends exactly when that very visit is handed back, its interviewer reports for its slot or a later one, or anybody's report ends the work there. An ended visit stays ended, even if its report is withdrawn, and handing it back never ends a later visit, even one by the same interviewer in the same slot.
+- **Visits to stop.** An open visit is listed exactly when it's before the standing appointment, or before the return date of the standing trip, or its interviewer is in the team and speaks none of the household's known languages. The list is in drawn order, and has each visit as it was given out, with the first of those reasons that applies. The call is refused exactly when the team lists somebody twice.
 - **Order.** A plan lists its visits as appointments, overdue appointments, language callbacks, return visits, revisits and then first visits.
 - **Nobody is passed over.** A released household whose governing appointment is for that time of day, and is due or overdue, either gets a visit or is listed as left over. In the working times, so does one that's due its first visit, a language callback or a return visit, or that has had its required attempts and is waiting for that time of day. That holds for deferred households too. That it's left over only for want of a speaker or of room is only tested.
 - **Neighbors.** No revisit is given out before the time that neighbors gave last. Once a household has had its required attempts, it's revisited only at that time of day.
 - **Saves.** `load` reads what `save` wrote as the same village, in the same drawn order.
 
-**A visit is proved right only when it's given out.** If another interviewer's report then brings an appointment, a trip or a different language, or the report that led to the visit is withdrawn, the household is still `Assigned` that visit.
+**A visit that becomes wrong is listed, and not called off.** Its household is still `Assigned` that visit, and only the field program can stop it.
 
-The proofs stop at the library's calls. They take the reports, the time and the team as the field program gives them, and can't see whether it does its six duties. The 21-day limit catches a miss with the wrong year, but only if `now` is right. Smaller slips can't be noticed: a miss that's misdated within the limit counts as an attempt on that date, and may start the wait early. A call with a date that doesn't exist is rejected before it begins, even if it reports a refusal, and has to be made again.
+The proofs stop at the library's calls. They take the reports, the time and the team as the field program gives them, and can't see whether it does its seven duties. The 21-day limit catches a miss with the wrong year, but only if `now` is right. Smaller slips can't be noticed: a miss that's misdated within the limit counts as an attempt on that date, and may start the wait early. A call with a date that doesn't exist is rejected before it begins, even if it reports a refusal, and has to be made again.
 
 ## What's only tested
 - That `new` accepts every sample without repeats, and holds just its households, in their drawn order.
@@ -127,6 +138,6 @@ The largest tests survey a town of 10,000 households with 200 interviewers, whic
 |-|-|
 | revisit.stet | The village, and every call |
 | rules/ | Household status, the protocol, learning, timing, pairing by language and the checksum |
-| tests/ | Tests through the calls. fieldwork.tests and mishaps.tests run random villages against separate logbooks, waiting_model.tests checks trips and deferral against a plain model, withdrawal_model.tests compares a village with one that never had its withdrawn reports, and saves/ has a save in each form that must still load |
+| tests/ | Tests through the calls. fieldwork.tests and mishaps.tests run random villages against separate logbooks, waiting_model.tests checks trips, deferral and visits to stop against a plain model, withdrawal_model.tests compares a village with one that never had its withdrawn reports, and saves/ has a save in each form that must still load |
 | hosts/rust/ | The Rust caller and its tests, which test/hosts.sh runs |
 | NOTES.md | The rules that must always hold, and those that the spec left to us |

@@ -449,7 +449,10 @@ export fn Village.visits_to_stop(self, team: [Interviewer]) -> List<VisitToStop>
   }
 
   check_ids(team)
-  []
+  @households.filter_map((_, household) => {
+    visit = try household.open_visit
+    VisitToStop { visit, reason: try dispatch.reason_to_stop(visit, household, team) }
+  })
 }
 
 // Takes back a visit that wasn't made, which doesn't count as an attempt. Returns false if that

@@ -1,4 +1,4 @@
-// Chooses a slot's visits, by who is due one and who can make it.
+// Chooses a slot's visits, by who is due one and who can make it, and says which have become wrong.
 import ./household { Household }
 import ./protocol { Protocol }
 import ./report { HouseholdNumber }
@@ -170,6 +170,23 @@ pub fn give_out(edit households: Households, visits: [Visit]) {
     edit household = households.get(visit.household) else panic("visits are to sampled households")
     household.assign(visit)
   }
+}
+
+// Returns why a visit that's out shouldn't be made, or none if it should.
+pub fn reason_to_stop(visit: Visit, household: Household, team: [Interviewer]) -> StopReason? {
+  claim (result is not none) == is_wrong(visit, household, team)
+  claim if result is some(reason) { is_first_reason(reason, visit, household, team) }
+
+  if household.appointment() is some(agreed) and visit.slot.is_before(agreed) {
+    return :before_appointment
+  }
+
+  // A standing trip that doesn't govern ends by the appointment's date, so it stops nothing more.
+  if household.governing_trip() is some(back) and visit.slot.date < back { return :before_return }
+
+  languages = household.languages()
+  lacks_language = team.any(one => one.id == visit.interviewer and not one.can_interview(languages))
+  if lacks_language { :no_shared_language } else { none }
 }
 
 // The household may be visited in the slot for that purpose, and the interviewer speaks its
