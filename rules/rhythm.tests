@@ -54,15 +54,40 @@ test "a household is learned to be away in just the slots in which its revisit i
   )
 }
 
-test "a household counts toward the place that was named last, even if that report came first" {
+test "each miss counts toward the place that was named by then, whichever report came first" {
   told: List<Report> = [
     out_at(:fields, 1, :morning),
     out_at(:market, 2, :midday),
     out_at(:unknown, 3, :evening),
   ]
   reports = each(told, told.reversed())
-  expect learned(:market, reports) == [(0, 1), (0, 1), (0, 0), (0, 1)]
-  expect learned(each(Whereabouts.fields, :unknown), reports) == [(0, 0), (0, 0), (0, 0), (0, 0)]
+  expect learned(:fields, reports) == [(0, 1), (0, 0), (0, 0), (0, 0)]
+  expect learned(:market, reports) == [(0, 0), (0, 1), (0, 0), (0, 1)]
+  expect learned(:unknown, reports) == [(0, 0), (0, 0), (0, 0), (0, 0)]
+}
+
+test "if a slot names two places, each learns its own miss, and the last recorded learns the rest" {
+  (first, last) =
+    each((Whereabouts.fields, Whereabouts.market), (Whereabouts.market, Whereabouts.fields))
+  reports = [
+    out_at(:unknown, 1, :morning),
+    out_at(first, 1, :midday, :afternoon),
+    out_at(:unknown, 1, :midday),
+    out_at(last, 1, :midday),
+    visited(1, on_day(1, :evening), :interviewed),
+  ]
+  expect learned(first, reports) == [(0, 0), (0, 1), (1, 0), (0, 0)]
+  expect learned(last, reports) == [(0, 1), (0, 2), (0, 0), (1, 0)]
+}
+
+test "a household's own revisits go by the place that was named last" {
+  var rhythm = Rhythm()
+  rhythm.learn_from(household_with([
+    out_at(:market, 1, :afternoon),
+    out_at(:market, 2, :afternoon),
+  ]))
+  told: List<Report> = [out_at(:fields, 1, :morning), out_at(:market, 2, :midday)]
+  expect rhythm.promise(household_with(each(told, told.reversed())), :afternoon) == 0.25
 }
 
 test "the first guess weighs as much as two visits" {

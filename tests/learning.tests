@@ -170,3 +170,36 @@ test "the last attempt doesn't wait for a neighbor's time that the team doesn't 
   report(edit village, [1], on_day(1, :midday), away)
   expect times.filter(time => due(village, on_day(30, time)) == [1]) == [:afternoon]
 }
+
+// From morning to evening, to two places.
+fn chances(village: Village, whereabouts: Whereabouts) -> Text {
+  TimeOfDay.all.map(time => village.chance_at_home(whereabouts, time).to_fixed(2)).join(" ")
+}
+
+test "what a household taught about the fields stays when it's next found at the market" {
+  var village = village_of(1)
+  report(edit village, [1], start, out_at(:fields, :evening))
+  fields = "0.27 0.30 0.33 0.73"
+  expect chances(village, :fields) == fields
+
+  report(edit village, [1], on_day(1, :evening), out_at(:market))
+  expect chances(village, :fields) == fields
+  expect chances(village, :market) == "0.40 0.45 0.50 0.40"
+
+  report(edit village, [1], on_day(2, :midday), :interviewed)
+  expect chances(village, :fields) == fields
+  expect chances(village, :market) == "0.40 0.63 0.50 0.40"
+  expect chances(village, :unknown) == "0.40 0.45 0.50 0.60"
+}
+
+test "a miss that names no place teaches the one named by then, or else the first to be named" {
+  var village = village_of(1)
+  evening = on_day(1, :evening)
+  report(edit village, [1], start, away)
+  report(edit village, [1], on_day(1, :midday), out_at(:fields))
+  report(edit village, [1], evening, out_at(:market))
+  _ = village.record(visited(1, on_day(1, :afternoon), away), evening)
+  expect chances(village, :fields) == "0.27 0.30 0.33 0.60"
+  expect chances(village, :market) == "0.40 0.45 0.50 0.40"
+  expect chances(village, :unknown) == "0.40 0.45 0.50 0.60"
+}
