@@ -50,6 +50,7 @@
 - A revisit waits up to two days for a time of day that's at least 60% as promising as its best. A revisit that would complete the required attempts waits for the best, however long that takes. That's the time that neighbors gave last, if it's an untried working time.
 - A household that has had its required attempts stays `waiting` while the time that neighbors gave last is an untried working time, and is revisited only at that time of day. Changing the working times can close or reopen such a household, and changes no other status.
 - Each village learns for itself, by time of day and by whereabouts (fields, market or unknown), from visits and from what neighbors say. Every different report counts, even two from one slot. A time of return that has already passed means tomorrow. It starts by guessing that later is better. It doesn't learn days of the week.
+- A miss that names a place, with what neighbors said then, teaches that place and no other. Whatever else a household teaches goes to the place named most recently in its slot or before, or failing that in the earliest slot that names one. If a slot names two, that's the last recorded. A household that names none teaches unknown whereabouts, and one that was never found away teaches nothing. Its own revisits go by the place named last.
 - Reserves are needed only once the target can't be met even if every open household answers. They're never released on a forecast.
 - A released batch is worked to the end even if the target is met first, so a village can end with more interviews than its target.
 - A save whose checksum doesn't match is refused, and never repaired. Its spacing and the order of its members may change, but nothing else. One that has no checksum still loads, as the older form, and gets a checksum when it's next saved.

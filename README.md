@@ -50,7 +50,7 @@ A *slot* is a local date and one of four times of day: morning, midday, afternoo
 | `status(household)` | Says where one household stands, with its appointment, date or open visit. |
 | `progress()` | Counts the outcomes, with deferred households apart, and says `Stay`, `Leave` or `LeaveShort`. |
 | `outstanding()` | Lists the released households that are open or deferred, in drawn order, each with its status, its languages and how many of its attempts count. |
-| `chance_at_home(whereabouts, time)` | Shows what has been learned about the fields and the market. |
+| `chance_at_home(whereabouts, time)` | Shows what has been learned about the fields and the market. A miss that names a place teaches that place and no other. |
 | `save()`, `load(text)` | Turn the village into JSON with a checksum, and back. |
 
 The field program has seven duties:
@@ -121,7 +121,7 @@ The proofs stop at the library's calls. They take the reports, the time and the 
 - That a household is left over only if there's no speaker or no room for it, who gets a visit when there isn't room for all, that nobody gets more visits than they have room for, and the reason given for a household that's left over.
 - That the required revisits do come due, as do overdue appointments at other times of day, and that a village gets finished, even if its working times change.
 - That a deferred household is planned in every other way as it would be with no limit, and that return visits and `outstanding` are in drawn order, with nobody listed twice.
-- That the village learns nothing from a trip.
+- That the village learns nothing from a trip, and which place each other report teaches.
 - That after a withdrawal, plans and what has been learned are in every way as if the report had never been sent. The exception is a visit's `earlier_hand_backs`, which also counts withdrawals between visits, to tell a new visit from one that has ended.
 - The learning and the timing of revisits, including that the last required one is kept for the time that neighbors gave. Their weights are judgment, and have been tried only on made-up villages.
 - The reason given for a bad report or withdrawal, the counts in `progress` other than `open`, `deferred` and `interviewed`, and the crossing to Rust.
@@ -138,6 +138,6 @@ The largest tests survey a town of 10,000 households with 200 interviewers, whic
 |-|-|
 | revisit.stet | The village, and every call |
 | rules/ | Household status, the protocol, learning, timing, pairing by language and the checksum |
-| tests/ | Tests through the calls. fieldwork.tests and mishaps.tests run random villages against separate logbooks, waiting_model.tests checks trips, deferral and visits to stop against a plain model, withdrawal_model.tests compares a village with one that never had its withdrawn reports, and saves/ has a save in each form that must still load |
+| tests/ | Tests through the calls. fieldwork.tests and mishaps.tests run random villages against separate logbooks, waiting_model.tests checks trips, deferral and visits to stop against a plain model, learning_model.tests does the same for what's learned, withdrawal_model.tests compares a village with one that never had its withdrawn reports, and saves/ has a save in each form that must still load |
 | hosts/rust/ | The Rust caller and its tests, which test/hosts.sh runs |
 | NOTES.md | The rules that must always hold, and those that the spec left to us |

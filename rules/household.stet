@@ -255,11 +255,9 @@ pub fn Household.languages(self) -> List<Language> {
   [language]
 }
 
-// Returns where the household was last said to be, or none if it has never been found away.
-pub fn Household.whereabouts(self) -> Whereabouts? {
-  if not @reports.any(is_miss) { return none }
-  told = @latest(report => report.outcome is :away(absence) and absence.whereabouts != :unknown)
-  if told?.outcome is some(:away(absence)) { absence.whereabouts } else { :unknown }
+// Returns the place that was named last, by which the household's own revisits are timed.
+pub fn Household.whereabouts(self) -> Whereabouts {
+  @latest(report => report.outcome.place() is not none)?.outcome.place() else :unknown
 }
 
 // Returns when the household was last said to be coming home. A time of day that had already passed

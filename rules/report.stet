@@ -42,6 +42,12 @@ pub table Outcome.ends_the_work(self) -> Bool {
   :away(_) or :appointment(_) or :needs_language(_) or :travelling(_) => false
 }
 
+// Returns the place that a miss names, or none if it's unknown or this isn't a miss.
+pub fn Outcome.place(self) -> Whereabouts? {
+  :away(absence) = self else return none
+  if absence.whereabouts is :unknown { none } else { absence.whereabouts }
+}
+
 pub data Report {
   household: HouseholdNumber,
   interviewer: InterviewerId,

@@ -1,7 +1,7 @@
 // Learns when a village's people come home from their fields and markets.
 import ./household { Household }
 import ./report { Whereabouts }
-import ./slot { TimeOfDay }
+import ./slot { Slot, TimeOfDay }
 
 data Tally { home: Size = 0, away: Size = 0 }
 
@@ -23,8 +23,10 @@ const weight_of_guess = 2.0
 pub fn Rhythm.new() -> Rhythm { Rhythm {} }
 
 pub fn Rhythm.learn_from(edit self, household: Household) {
-  whereabouts = household.whereabouts() else return
+  if not household.reports.any(report => report.outcome is :away(_)) { return }
+  named = places_named(household)
   for report in household.reports {
+    whereabouts = report.outcome.place() else place_as_of(report.slot, named)
     match report.outcome {
       :away(absence) => {
         @note(whereabouts, report.slot.time, is_home: false)
@@ -38,6 +40,27 @@ pub fn Rhythm.learn_from(edit self, household: Household) {
       :travelling(_) => {}
     }
   }
+}
+
+data PlaceNamed { slot: Slot, place: Whereabouts }
+
+// They're in the order of their slots, and within a slot as they were recorded.
+fn places_named(household: Household) -> List<PlaceNamed> {
+  var named = household.reports.filter_map(report => PlaceNamed {
+    slot: report.slot,
+    place: try report.outcome.place(),
+  })
+
+  named.sort_by(one => one.slot.number())
+  named
+}
+
+// Returns the place that was named last in this slot or before, or failing that in the earliest
+// slot that names one.
+fn place_as_of(slot: Slot, named: [PlaceNamed]) -> Whereabouts {
+  earliest = named.first() else return :unknown
+  until = max(slot.number(), earliest.slot.number())
+  named[named.partition_point(one => one.slot.number() <= until) - 1].place
 }
 
 // A neighbor's word counts as a visit at each time of day until the household is back, which may be
@@ -67,7 +90,7 @@ pub fn Rhythm.chance(self, whereabouts: Whereabouts, time: TimeOfDay) -> F64 {
 // Weighs up a time of day for one household. What was said about it counts for as much as the
 // village's habits, and each of its attempts at that time counts against it.
 pub fn Rhythm.promise(self, household: Household, time: TimeOfDay) -> F64 {
-  usual = @chance(household.whereabouts() else :unknown, time)
+  usual = @chance(household.whereabouts(), time)
   expected = if household.expected_back()?.time == time { (usual + 1.0) / 2.0 } else { usual }
   expected / F64(1 + household.misses().count(miss => miss.time == time))
 }
