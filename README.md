@@ -131,7 +131,7 @@ The proofs stop at the library's calls. They take the reports, the time and the 
 - `load` checks a save's checksum, which catches accidents and not forgery. A save without one, as earlier versions wrote, is checked for missing fields and for some contradictions, but a lost open visit, report or household can't be noticed in it.
 - Six assumptions inside the library are checked, as are four counters against overflow, and a call would be aborted if one failed.
 
-The largest tests survey a town of 10,000 households with 200 interviewers, which takes under a second, and plan one slot for 20,000 in each mix of languages, for 20,000 that were all travelling, and for 20,000 whose interviews were all withdrawn. Each batch that's released costs a pass over the sample, so releasing 1,000 batches at once can take 0.3 s, and 10,000 over 20 s.
+The largest tests survey a town of 10,000 households with 200 interviewers, which takes under a second, and plan one slot for 20,000 in each mix of languages, for 20,000 that were all travelling, and for 20,000 whose interviews were all withdrawn. Another lists 20,000 visits to stop. Each batch that's released costs a pass over the sample, so releasing 1,000 batches at once can take 0.3 s, and 10,000 over 20 s.
 
 ## Where things are
 | Path | What it has |

@@ -82,6 +82,27 @@ fn a_visit_is_handed_back_only_once() {
 }
 
 #[test]
+fn a_visit_that_has_become_wrong_is_listed_with_its_reason_and_handed_back() {
+    let (morning, now) = (march(1, TimeOfDay::Morning), march(1, TimeOfDay::Midday));
+    let later = march(3, TimeOfDay::Evening);
+    for (outcome, reason) in [
+        (Outcome::Appointment(later), StopReason::BeforeAppointment),
+        (Outcome::Travelling(later.date), StopReason::BeforeReturn),
+        (Outcome::NeedsLanguage("xog".into()), StopReason::NoSharedLanguage),
+    ] {
+        let (mut village, team) = (small_village(), team(1));
+        let visit = village.assign(&now, &team).unwrap().visits[0];
+        village.record(&report(1, morning, outcome), &now).unwrap();
+        assert_eq!(village.visits_to_stop(&team).unwrap(), [VisitToStop { visit, reason }]);
+        assert!(village.hand_back(&visit).unwrap());
+        assert_eq!(village.visits_to_stop(&team).unwrap(), []);
+    }
+
+    let result = small_village().visits_to_stop(&[team(1), team(1)].concat());
+    assert!(matches!(result, Err(stet::Error::Failed(ListedTwice { .. }))));
+}
+
+#[test]
 fn a_refused_report_arrives_as_its_own_type() {
     let now = march(1, TimeOfDay::Morning);
     let result = small_village().record(&report(3, now, Outcome::Interviewed), &now);

@@ -106,6 +106,28 @@ fn a_town_whose_interviews_are_all_withdrawn_is_open_again() {
     assert_eq!((plan.visits.len(), plan.left_over.len()), (1_600, 18_400));
 }
 
+#[test]
+fn a_town_whose_visits_all_become_wrong_is_listed_whole() {
+    let sample = Residents::new(20_000).sample(1, 20_000, 1);
+    let mut village = Village::new(&sample, &Protocol::default()).unwrap();
+    let slot = |time| Slot { date: TimeDate { year: 2027, month: 3, day: 1 }, time };
+    let now = slot(TimeOfDay::Midday);
+    let team: Vec<_> = team(400).into_iter().map(|one| Interviewer { visits: 50, ..one }).collect();
+    let visits = village.assign(&now, &team).unwrap().visits;
+    assert_eq!((visits.len(), village.visits_to_stop(&team).unwrap().len()), (20_000, 0));
+
+    for visit in &visits {
+        let report = Report {
+            household: visit.household,
+            interviewer: InterviewerId(0),
+            slot: slot(TimeOfDay::Morning),
+            outcome: Outcome::NeedsLanguage("xog".into()),
+        };
+        village.record(&report, &now).unwrap();
+    }
+    assert!(village.visits_to_stop(&team).unwrap().iter().map(|one| one.visit).eq(visits));
+}
+
 /// Plans one slot for 20,000 households and 400 interviewers, which should take well under 0.1 s.
 fn plan_in_time(languages: impl Fn(i64) -> Vec<String>) -> Plan {
     let drawn = |n| DrawnHousehold { number: HouseholdNumber(n), languages: languages(n) };
