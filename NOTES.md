@@ -1,7 +1,7 @@
 # Notes
 
 ## Open questions
-- Should a refusal that was entered by mistake be withdrawable? The ticket on withdrawals makes no exception for refusals, but SPEC.md says that a household that declines is never visited again, and the library can't tell a mistaken refusal from a real one. So a household's only refusal can't be withdrawn. The cost is that a refusal filed under a neighbor's number still closes that neighbor for good, and stops any interview there from counting. Allowing it means changing rule 1.
+None.
 
 ## Rules that must always hold
 1. A household that declines is never visited again.
@@ -28,7 +28,7 @@
 - A refusal is accepted even if it's misdated (with a date that exists) or its household is still in reserve. Any other report is turned away if it's dated after `now`, or its household hasn't been released.
 - A miss, a trip, an appointment or a language barrier is turned away as `visit_too_old` if it's dated more than 21 days before `now`, by dates alone, unless it's an exact repeat of a recorded report. That reason comes after `not_in_sample` and `not_released`, and before those about appointments and return dates. A report that's already in a save stands, whatever its date.
 - A report of any age can be withdrawn, given just as it was recorded. Everything is then worked out from the reports that remain, in the order that they were recorded. If it's sent again it's a new report, so it's recorded last, and may be too old.
-- A withdrawal is turned away as `not_in_sample`, `no_such_report` or `only_refusal`, in that order. A refusal can be withdrawn only while the household has another. That holds even if it's closed by some other report, since that one could be withdrawn next.
+- A withdrawal is turned away as `not_in_sample`, `no_such_report` or `only_refusal`, in that order. A refusal can be withdrawn only while the household has another, even if it was a mistake. That holds even if it's closed by some other report, since that one could be withdrawn next.
 - A withdrawal neither ends an open visit nor reopens one that has ended. The household may be given out again in the same slot, and a hand-back of the earlier visit doesn't end the new one.
 - An appointment is for a later slot than its visit, and at most `appointment_days` ahead (7 by default). For "come back in an hour", the interviewer keeps the visit and reports it afterward.
 - An appointment beyond that limit is turned away, so the team has to agree on an earlier date or report `unable`. If the visit is handed back instead, the household is given out again at once. A household may make any number of appointments.

@@ -55,7 +55,7 @@ A *slot* is a local date and one of four times of day: morning, midday, afternoo
 
 The field program has seven duties:
 - **Call `assign` at each of the protocol's working times,** and for any appointment outside them. A household's last attempt waits for its best working time. Outside the working times, a plan has only households that asked for that time of day.
-- **Call `set_working_times` if the team drops a time of day.** Otherwise a last attempt can wait for that time for good, and the team is never told to leave.
+- **Call `set_working_times` if the team drops a time of day.** Otherwise a last attempt, or a revisit at the time that neighbors gave, can wait for that time for good, and the team is never told to leave.
 - **Report or hand back every visit.** Until then the household isn't given out again, and the team can't leave. If a report is turned away as too old, and its date is right, hand the visit back.
 - **Drop a visit from an interviewer's list once its household is no longer `Assigned` that visit,** as when a refusal comes in from somebody else.
 - **Check `visits_to_stop` after reports and withdrawals, and hand back the visits that were stopped.** Check after loading a save from an earlier version too.
@@ -64,6 +64,8 @@ The field program has seven duties:
 
 ## When a household is unreachable
 A household is `Unreachable` once it has been missed as often as the protocol requires: by default four times, at three times of day, on two days. But it stays `Waiting` while the time of day that neighbors gave last is a working time at which it has no miss that counts. After its required attempts it's revisited only at that time of day, and no sooner than they said. So loading a save from an earlier version may reopen a household, though a batch that was released for it stays released.
+
+**The default protocol can leave a time of day untried,** so a household that's home only then, and whose neighbors don't say so, may be closed as unreachable. Requiring all four, with `times_of_day: 4`, prevents that. The team then has to work at all four.
 
 ## Trips, and how long the team waits
 Report `Outcome::Travelling(date)` for a household that's away until a later date. It's then `Travelling`, its misses before that date don't count, and from that date on it's due a return visit. An appointment in the same slot or a later one cancels the trip, and so does a language barrier in a later slot. With a barrier in the same slot, as when it took a translator to hear of the trip, both the trip and the language hold, in earlier saves too.

@@ -1,4 +1,5 @@
 # Reviews
+The owner has decided all 15 gaps below. Numbers 3, 11, 12 and 15 have been fixed. The rest are settled as built, as is the question of withdrawing a household's only refusal.
 
 ## 2027-01-09, at e687b59
 **No bug found.** One timing in README.md is wrong, and the gaps below are for the owner to decide.
