@@ -110,7 +110,7 @@ A released household is *open* while it's waiting, booked, travelling or assigne
 - **Open visits.** A household is never given to two interviewers in one plan, or given out while it's closed or has an open visit. A visit ends exactly when that very visit is handed back, its interviewer reports for its slot or a later one, or anybody's report ends the work there. An ended visit stays ended, even if its report is withdrawn, and handing it back never ends a later visit, even one by the same interviewer in the same slot.
 - **Visits to stop.** An open visit is listed exactly when it's before the standing appointment, or before the return date of the standing trip, or its interviewer is in the team and speaks none of the household's known languages. The list is in drawn order, and has each visit as it was given out, with the first of those reasons that applies. The call is refused exactly when the team lists somebody twice.
 - **Order.** A plan lists its visits as appointments, overdue appointments, language callbacks, return visits, revisits and then first visits.
-- **Nobody is passed over.** A released household whose governing appointment is for that time of day, and is due or overdue, either gets a visit or is listed as left over. In the working times, so does one that's due its first visit, a language callback or a return visit, or that has had its required attempts and is waiting for that time of day. That holds for deferred households too. That it's left over only for want of a speaker or of room is only tested.
+- **Nobody is passed over.** A released household whose governing appointment is for that time of day, and is due or overdue, either gets a visit or is listed as left over. In the working times, so does one that's due its first visit, a language callback or a return visit. That holds for deferred households too, and for one that's waiting only for the time that neighbors gave, in each slot at that time of day after its last visit. That a household is left over only for want of a speaker or of room is only tested.
 - **Neighbors.** No revisit is given out before the time that neighbors gave last. Once a household has had its required attempts, it's revisited only at that time of day.
 - **Saves.** `load` reads what `save` wrote as the same village, in the same drawn order.
 
