@@ -1,10 +1,13 @@
+// What the tests share. A model keeps its own reasoning in its own file.
 import time
 import /revisit { Village }
+import /rules/household { Status }
 import /rules/protocol { Protocol }
 import /rules/report { Absence, HouseholdNumber, InterviewerId, Language, Outcome, Report }
 import /rules/sample { DrawnHousehold, Sample }
 import /rules/slot { Slot, TimeOfDay }
 import /rules/team { Interviewer }
+import /rules/visit { Plan, Purpose }
 
 // Day 1 is Monday, 1 March 2027.
 pub fn date_of(day: Int) -> time.Date {
@@ -22,6 +25,15 @@ pub fn visited(household: Int, slot: Slot, outcome: Outcome) -> Report {
   Report { household: HouseholdNumber(household), interviewer: InterviewerId(1), slot, outcome }
 }
 
+// Records interviewer 1's report in the slot of its visit, and returns the household's new status.
+pub fn report_on(edit village: Village, household: Int, slot: Slot, outcome: Outcome) -> Status {
+  village.record(visited(household, slot, outcome), slot)
+}
+
+pub fn report_on_all(edit village: Village, households: [Int], slot: Slot, outcome: Outcome) {
+  for household in households { _ = report_on(edit village, household, slot, outcome) }
+}
+
 // The fewest misses that satisfy the default protocol. They're on days 1 and 2.
 pub fn required_misses(household: Int) -> List<Report> {
   slots = [on_day(1, :morning), on_day(1, :midday), on_day(2, :morning), on_day(2, :evening)]
@@ -37,6 +49,19 @@ pub fn interviewer(id: Int, languages: [Language], visits: Size) -> Interviewer 
   Interviewer { id: InterviewerId(id), languages, visits }
 }
 
+pub const empty_plan = Plan { released: [], visits: [], left_over: [] }
+
+pub fn visits_in(plan: Plan) -> List<(Int, Purpose)> {
+  plan.visits.map(visit => (Int(visit.household), visit.purpose))
+}
+
+// Gives out a slot's visits, and returns them. The team has to be able to take all that are due.
+pub fn send_out(edit village: Village, slot: Slot, team: [Interviewer]) -> List<(Int, Purpose)> {
+  plan = village.assign(slot, team)
+  expect plan.left_over == []
+  visits_in(plan)
+}
+
 // Household 101 is the main sample, and 201 is the one reserve batch.
 pub fn village_of_101(protocol: Protocol = Protocol {}) -> Village {
   Village(Sample { target: 1, main: drawn([101]), reserves: [drawn([201])] }, protocol)
@@ -46,7 +71,7 @@ pub fn village_of_101(protocol: Protocol = Protocol {}) -> Village {
 pub fn after_three_misses() -> Village {
   var village = village_of_101()
   for at in [TimeOfDay.morning, :midday, :afternoon] {
-    _ = village.record(visited(101, on_day(1, at), away), on_day(1, at))
+    _ = report_on(edit village, 101, on_day(1, at), away)
   }
 
   village

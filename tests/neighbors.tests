@@ -6,19 +6,13 @@ import /rules/protocol { Protocol }
 import /rules/report { Absence, HouseholdNumber }
 import /rules/slot { Slot, TimeOfDay }
 import /rules/team { Interviewer }
-import /rules/visit { Plan, Purpose }
-import ./helpers { away, interviewer, on_day, village_of_101, visited }
+import ./helpers { away, empty_plan, interviewer, on_day, send_out, village_of_101, visited }
 
 const home = HouseholdNumber(101)
 const crew: List<Interviewer> = [interviewer(1, ["lug"], 4)]
-const empty = Plan { released: [], visits: [], left_over: [] }
 
 fn miss(edit village: Village, slot: Slot, back: TimeOfDay) -> Status {
   village.record(visited(101, slot, :away(Absence { back })), slot)
-}
-
-fn send_out(edit village: Village, slot: Slot) -> List<(Int, Purpose)> {
-  village.assign(slot, crew).visits.map(visit => (Int(visit.household), visit.purpose))
 }
 
 // Household 101 has had its required attempts, none of them at midday. At the last, neighbors said
@@ -37,8 +31,8 @@ test "a time that neighbors give at the last attempt is tried before the househo
   var village = after_four_misses(:midday)
   expect village.status(home) == :waiting
   expect village.outstanding().map(one => (one.household, one.attempts)) == [(home, 4)]
-  expect village.assign(on_day(3, :morning), crew) == empty
-  expect send_out(edit village, on_day(3, :midday)) == [(101, :revisit)]
+  expect village.assign(on_day(3, :morning), crew) == empty_plan
+  expect send_out(edit village, on_day(3, :midday), crew) == [(101, :revisit)]
   expect miss(edit village, on_day(3, :midday), :morning) == :unreachable
   expect village.assign(on_day(3, :afternoon), crew).released == [HouseholdNumber(201)]
 }
@@ -60,15 +54,15 @@ test "loading an earlier save reopens a household, for as long as the team works
   expect village.status(home) == :waiting
 
   for slot in [on_day(3, :afternoon), on_day(3, :evening), on_day(9, :morning)] {
-    expect village.assign(slot, crew) == empty
+    expect village.assign(slot, crew) == empty_plan
   }
 
-  expect send_out(edit village, on_day(9, :midday)) == [(101, :revisit)]
+  expect send_out(edit village, on_day(9, :midday), crew) == [(101, :revisit)]
 }
 
 test "the neighbors' time isn't tried sooner than they said" {
   var village = after_four_misses(:midday)
-  expect village.assign(on_day(2, :midday), crew) == empty
+  expect village.assign(on_day(2, :midday), crew) == empty_plan
 }
 
 test "only the time that neighbors gave last keeps a household open" {

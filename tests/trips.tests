@@ -4,24 +4,15 @@ import /rules/household { Status }
 import /rules/protocol { Protocol }
 import /rules/report { HouseholdNumber, Outcome, Report, Whereabouts }
 import /rules/sample { Sample }
-import /rules/slot { Slot, TimeOfDay }
+import /rules/slot { TimeOfDay }
 import /rules/team { Interviewer }
-import /rules/visit { LeftOver, Plan, Purpose }
+import /rules/visit { LeftOver }
 import ./helpers {
-  after_three_misses, away, date_of, drawn, interviewer, on_day, required_misses, travelling_until,
-  village_of_101, visited,
+  after_three_misses, away, date_of, drawn, empty_plan, interviewer, on_day, report_on,
+  required_misses, send_out, travelling_until, village_of_101, visited,
 }
 
 const crew: List<Interviewer> = [interviewer(1, ["lug", "teo"], 9)]
-const empty = Plan { released: [], visits: [], left_over: [] }
-
-fn report(edit village: Village, slot: Slot, outcome: Outcome) -> Status {
-  village.record(visited(101, slot, outcome), slot)
-}
-
-fn send_out(edit village: Village, slot: Slot) -> List<(Int, Purpose)> {
-  village.assign(slot, crew).visits.map(visit => (Int(visit.household), visit.purpose))
-}
 
 fn chances(village: Village) -> List<F64> {
   Whereabouts.all.flat_map(place => TimeOfDay.all.map(time => village.chance_at_home(place, time)))
@@ -30,21 +21,22 @@ fn chances(village: Village) -> List<F64> {
 test "a trip isn't an attempt, and the village learns nothing from it" {
   var village = after_three_misses()
   before = chances(village)
-  expect report(edit village, on_day(2, :evening), travelling_until(4)) == :travelling(date_of(4))
+  expect report_on(edit village, 101, on_day(2, :evening), travelling_until(4))
+    == :travelling(date_of(4))
   expect chances(village) == before
   expect village.progress().open == 1
 
-  for at in TimeOfDay.all { expect village.assign(on_day(3, at), crew) == empty }
+  for at in TimeOfDay.all { expect village.assign(on_day(3, at), crew) == empty_plan }
   expect village.progress().verdict == :stay
-  expect send_out(edit village, on_day(4, :morning)) == [(101, :return_visit)]
-  expect report(edit village, on_day(4, :morning), away) == :waiting
+  expect send_out(edit village, on_day(4, :morning), crew) == [(101, :return_visit)]
+  expect report_on(edit village, 101, on_day(4, :morning), away) == :waiting
   expect village.outstanding().map(one => (one.status, one.attempts)) == [(:waiting, 1)]
 }
 
 test "a late report of a trip reopens an unreachable household" {
   var village = after_three_misses()
   now = on_day(2, :evening)
-  expect report(edit village, now, away) == :unreachable
+  expect report_on(edit village, 101, now, away) == :unreachable
   expect village.outstanding() == []
 
   (back, status, attempts) = each((3, Status.travelling(date_of(3)), 0), (2, Status.waiting, 1))
@@ -55,7 +47,7 @@ test "a late report of a trip reopens an unreachable household" {
 test "a return date has to be later than the visit's date" {
   var village = after_three_misses()
   now = on_day(2, :evening)
-  _ = report(edit village, now, away)
+  _ = report_on(edit village, 101, now, away)
   saved = village.save()
   trip = visited(101, on_day(1, each(:morning, :evening)), travelling_until(each(1, 0, -365)))
   expect village.record(trip, now) fails :return_not_after_visit
@@ -77,31 +69,32 @@ test "the trip from the latest slot stands, and within a slot the last one recor
   now = on_day(2, :morning)
   first = visited(101, now, travelling_until(7))
   _ = village.record(first, now)
-  expect report(edit village, on_day(1, :evening), travelling_until(8)) == :travelling(date_of(7))
-  expect report(edit village, now, travelling_until(4)) == :travelling(date_of(4))
+  expect report_on(edit village, 101, on_day(1, :evening), travelling_until(8))
+    == :travelling(date_of(7))
+  expect report_on(edit village, 101, now, travelling_until(4)) == :travelling(date_of(4))
   expect village.record(first, on_day(60, :morning)) == :travelling(date_of(4))
 }
 
 test "a trip stands until a visit on its return date or later, and only misses from then count" {
   var village = village_of_101()
-  _ = report(edit village, on_day(1, :morning), travelling_until(3))
+  _ = report_on(edit village, 101, on_day(1, :morning), travelling_until(3))
   for miss in required_misses(101) {
     expect village.record(miss, miss.slot) == :travelling(date_of(3))
   }
 
   for at in [TimeOfDay.morning, :midday, :afternoon] {
-    expect report(edit village, on_day(3, at), away) == :waiting
+    expect report_on(edit village, 101, on_day(3, at), away) == :waiting
   }
 
-  expect report(edit village, on_day(4, :morning), away) == :unreachable
+  expect report_on(edit village, 101, on_day(4, :morning), away) == :unreachable
 }
 
 test "a trip that was cancelled or replaced doesn't keep later misses from counting" {
   var village = village_of_101()
-  _ = report(edit village, on_day(0, :morning), travelling_until(6))
+  _ = report_on(edit village, 101, on_day(0, :morning), travelling_until(6))
   correction = each(travelling_until(1), :needs_language("teo"), :appointment(on_day(1, :morning)))
   at = each(TimeOfDay.morning, :evening)
-  _ = report(edit village, on_day(0, at), correction)
+  _ = report_on(edit village, 101, on_day(0, at), correction)
   for miss in required_misses(101) { _ = village.record(miss, miss.slot) }
 
   trip_stands = correction is :needs_language(_) and at == :morning
@@ -147,7 +140,7 @@ test "a trip that was heard of through a translator holds, and so does the langu
 
   both = [no_ateso, translator]
   for slot in [on_day(1, :midday), on_day(4, :evening)] {
-    expect village.assign(slot, both) == empty
+    expect village.assign(slot, both) == empty_plan
   }
 
   expect village.assign(on_day(5, :morning), [no_ateso]).left_over
@@ -166,7 +159,7 @@ test "a colleague's trip outlasts a language barrier in its slot, but not a late
     (TimeOfDay.midday, Outcome.needs_language("teo"), Status.waiting),
     (TimeOfDay.morning, Outcome.appointment(agreed), Status.booked(agreed)),
   )
-  expect report(edit village, on_day(1, at), outcome) == status
+  expect report_on(edit village, 101, on_day(1, at), outcome) == status
 }
 
 // A barrier, `translated_trip` and four misses, as they were saved by a build that took the trip
@@ -182,29 +175,29 @@ test "loading an earlier save reopens a household that was closed while it was t
 
 fn booked_and_then_travelling_until(day: Int) -> Village {
   var village = village_of_101()
-  _ = report(edit village, on_day(1, :morning), :appointment(on_day(5, :evening)))
-  _ = report(edit village, on_day(2, :morning), travelling_until(day))
+  _ = report_on(edit village, 101, on_day(1, :morning), :appointment(on_day(5, :evening)))
+  _ = report_on(edit village, 101, on_day(2, :morning), travelling_until(day))
   village
 }
 
 test "an appointment governs if it's on the return date or later" {
   var village = booked_and_then_travelling_until(each(4, 5))
   expect village.status(HouseholdNumber(101)) == :booked(on_day(5, :evening))
-  expect village.assign(on_day(5, :morning), crew) == empty
-  expect send_out(edit village, on_day(5, :evening)) == [(101, :appointment)]
+  expect village.assign(on_day(5, :morning), crew) == empty_plan
+  expect send_out(edit village, on_day(5, :evening), crew) == [(101, :appointment)]
 }
 
 test "a trip governs if it ends after the appointment's date" {
   var village = booked_and_then_travelling_until(6)
   expect village.status(HouseholdNumber(101)) == :travelling(date_of(6))
-  expect village.assign(on_day(5, :evening), crew) == empty
-  expect send_out(edit village, on_day(6, :morning)) == [(101, :return_visit)]
+  expect village.assign(on_day(5, :evening), crew) == empty_plan
+  expect send_out(edit village, on_day(6, :morning), crew) == [(101, :return_visit)]
 }
 
 test "an appointment that a trip overrides doesn't send anybody out after hours" {
   var village = booked_and_then_travelling_until(6)
   village.set_working_times([:morning, :midday, :afternoon])
-  expect village.assign(on_day(each(5, 6, 9), :evening), crew) == empty
+  expect village.assign(on_day(each(5, 6, 9), :evening), crew) == empty_plan
 }
 
 test "a return visit waits for a working time, and follows appointments and language callbacks" {
@@ -215,8 +208,8 @@ test "a return visit waits for a working time, and follows appointments and lang
   _ = village.record(visited(103, afternoon, :needs_language("teo")), afternoon)
   _ = village.record(visited(104, afternoon, :appointment(on_day(3, :morning))), afternoon)
 
-  expect village.assign(on_day(2, :evening), crew) == empty
-  expect send_out(edit village, on_day(3, :morning))
+  expect village.assign(on_day(2, :evening), crew) == empty_plan
+  expect send_out(edit village, on_day(3, :morning), crew)
     == [(104, :appointment), (103, :language_callback), (102, :return_visit), (101, :first_visit)]
 }
 
@@ -226,21 +219,21 @@ test "return visits go before revisits, in drawn order, whatever their dates" {
   _ = village.record(visited(3, now, travelling_until(2)), now)
   _ = village.record(visited(5, now, travelling_until(4)), now)
   _ = village.record(visited(7, now, away), now)
-  expect send_out(edit village, on_day(4, each(TimeOfDay.all)))
+  expect send_out(edit village, on_day(4, each(TimeOfDay.all)), crew)
     == [(5, :return_visit), (3, :return_visit), (7, :revisit)]
 }
 
 test "a household that left while it was owed a speaker gets one when it's back" {
   var village = village_of_101()
-  _ = report(edit village, on_day(1, :morning), :needs_language("xog"))
-  _ = report(edit village, on_day(1, :midday), travelling_until(3))
-  expect village.assign(on_day(2, :evening), crew) == empty
+  _ = report_on(edit village, 101, on_day(1, :morning), :needs_language("xog"))
+  _ = report_on(edit village, 101, on_day(1, :midday), travelling_until(3))
+  expect village.assign(on_day(2, :evening), crew) == empty_plan
   expect village.assign(on_day(3, :morning), crew).left_over
     == [LeftOver { household: HouseholdNumber(101), purpose: :return_visit, obstacle: :no_speaker }]
 }
 
 test "a trip is kept in a save" {
   var village = village_of_101()
-  _ = report(edit village, on_day(1, :morning), travelling_until(4))
+  _ = report_on(edit village, 101, on_day(1, :morning), travelling_until(4))
   expect Village.load(village.save()).status(HouseholdNumber(101)) == :travelling(date_of(4))
 }

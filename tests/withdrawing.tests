@@ -1,13 +1,12 @@
 // A report that was entered by mistake can be taken back.
 import /revisit { Village }
-import /rules/household { Status }
 import /rules/progress { Outstanding, Progress }
 import /rules/report { HouseholdNumber, InterviewerId, Outcome, Report, Whereabouts }
 import /rules/slot { Slot, TimeOfDay }
 import /rules/team { Interviewer }
-import /rules/visit { Plan, Purpose }
 import ./helpers {
-  after_three_misses, away, date_of, interviewer, on_day, travelling_until, village_of_101, visited,
+  after_three_misses, away, date_of, empty_plan, interviewer, on_day, travelling_until,
+  village_of_101, visited, visits_in,
 }
 
 const home = HouseholdNumber(101)
@@ -30,17 +29,13 @@ fn after_four_misses() -> Village {
   village
 }
 
-fn visits_in(plan: Plan) -> List<(HouseholdNumber, Purpose)> {
-  plan.visits.map(visit => (visit.household, visit.purpose))
-}
-
 fn waiting_after(attempts: Size) -> Outstanding {
   Outstanding { household: home, status: :waiting, languages: [], attempts }
 }
 
 test "one withdrawal removes an interview that was sent twice, and lasts through a save" {
   var village = village_of_101()
-  expect visits_in(village.assign(morning, crew)) == [(home, :first_visit)]
+  expect visits_in(village.assign(morning, crew)) == [(101, :first_visit)]
   interview = enter(edit village, morning, :interviewed)
   _ = village.record(interview, morning)
   expect village.progress().verdict == :leave
@@ -51,14 +46,14 @@ test "one withdrawal removes an interview that was sent twice, and lasts through
 
   village = Village.load(village.save())
   plan = village.assign(midday, crew)
-  expect visits_in(plan) == [(home, :first_visit)] and plan.released == []
+  expect visits_in(plan) == [(101, :first_visit)] and plan.released == []
 }
 
 test "a batch that was released by mistake stays released" {
   var village = village_of_101()
   mistake = enter(edit village, morning, :ineligible)
   plan = village.assign(midday, crew)
-  expect plan.released == [reserve] and visits_in(plan) == [(reserve, :first_visit)]
+  expect plan.released == [reserve] and visits_in(plan) == [(201, :first_visit)]
 
   expect village.withdraw(mistake) == :waiting
   expect village.progress().released_batches == 1
@@ -96,7 +91,7 @@ test "without its appointment, a household's earlier misses count again" {
   expect village.withdraw(mistake) == :unreachable
   expect village.outstanding() == []
   plan = village.assign(agreed, crew)
-  expect plan.released == [reserve] and visits_in(plan) == [(reserve, :first_visit)]
+  expect plan.released == [reserve] and visits_in(plan) == [(201, :first_visit)]
 }
 
 test "without its latest trip, a household is due back from the one before" {
@@ -106,21 +101,20 @@ test "without its latest trip, a household is due back from the one before" {
   expect village.status(home) == :deferred(date_of(30))
 
   expect village.withdraw(mistake) == :travelling(date_of(4))
-  expect village.assign(on_day(3, :morning), crew)
-    == Plan { released: [], visits: [], left_over: [] }
-  expect visits_in(village.assign(on_day(4, :morning), crew)) == [(home, :return_visit)]
+  expect village.assign(on_day(3, :morning), crew) == empty_plan
+  expect visits_in(village.assign(on_day(4, :morning), crew)) == [(101, :return_visit)]
 }
 
 test "a visit that's out stays out, even if its reason is withdrawn" {
   var village = village_of_101()
   mistake = enter(edit village, morning, :needs_language("teo"))
   plan = village.assign(midday, crew)
-  expect visits_in(plan) == [(home, :language_callback)]
+  expect visits_in(plan) == [(101, :language_callback)]
 
   expect village.withdraw(mistake) == :assigned(plan.visits[0])
   expect village.hand_back(plan.visits[0])
   expect village.outstanding() == [waiting_after(0)]
-  expect visits_in(village.assign(afternoon, crew)) == [(home, :first_visit)]
+  expect visits_in(village.assign(afternoon, crew)) == [(101, :first_visit)]
 }
 
 test "a report is withdrawn only as it was recorded, and only once" {
@@ -176,7 +170,7 @@ test "a household that declined after its interview isn't reopened in two steps"
   refusal = enter(edit village, midday, :declined)
   expect village.withdraw(refusal) fails :only_refusal
   expect village.withdraw(interview) == :declined
-  expect visits_in(village.assign(afternoon, crew)) == [(reserve, :first_visit)]
+  expect visits_in(village.assign(afternoon, crew)) == [(201, :first_visit)]
 }
 
 test "the reports that remain keep their order, and one that's sent again comes last" {

@@ -3,20 +3,15 @@ import /revisit { TooFewTimes, Village }
 import /rules/protocol { Protocol }
 import /rules/report { HouseholdNumber }
 import /rules/sample { Sample }
-import /rules/slot { Slot, TimeOfDay }
+import /rules/slot { TimeOfDay }
 import /rules/team { Interviewer }
-import /rules/visit { Plan, Purpose }
-import ./helpers { after_three_misses, away, drawn, interviewer, on_day, village_of_101, visited }
+import /rules/visit { Plan }
+import ./helpers {
+  after_three_misses, away, drawn, interviewer, on_day, send_out, village_of_101, visited,
+}
 
 const crew: List<Interviewer> = [interviewer(1, [], 9)]
 const daytime: List<TimeOfDay> = [:morning, :midday, :afternoon]
-
-// Returns the visits that are given out. The team has room for all that are due.
-fn send_out(edit village: Village, slot: Slot) -> List<(Int, Purpose)> {
-  plan = village.assign(slot, crew)
-  expect plan.left_over == []
-  plan.visits.map(visit => (Int(visit.household), visit.purpose))
-}
 
 test "a team that gives up evening work can still finish the village" {
   var village = after_three_misses()
@@ -43,13 +38,13 @@ test "working times that cover too few times of day are refused, and change noth
 
 test "the last attempt is timed by the new working times, which are saved" {
   var village = after_three_misses()
-  for time in daytime { expect send_out(edit village, on_day(2, time)) == [] }
+  for time in daytime { expect send_out(edit village, on_day(2, time), crew) == [] }
 
   village.set_working_times(daytime)
   village = Village.load(village.save())
-  expect send_out(edit village, on_day(3, :morning)) == []
-  expect send_out(edit village, on_day(3, :midday)) == []
-  expect send_out(edit village, on_day(3, :afternoon)) == [(101, :revisit)]
+  expect send_out(edit village, on_day(3, :morning), crew) == []
+  expect send_out(edit village, on_day(3, :midday), crew) == []
+  expect send_out(edit village, on_day(3, :afternoon), crew) == [(101, :revisit)]
 }
 
 test "an attempt, an appointment and an open visit stand when their time of day is dropped" {
@@ -65,7 +60,7 @@ test "an attempt, an appointment and an open visit stand when their time of day 
   village.set_working_times(daytime)
   expect village.status(HouseholdNumber(3)) == :assigned(visit)
   expect village.record(visited(1, on_day(2, :morning), away), agreed) == :unreachable
-  expect send_out(edit village, agreed) == [(2, :appointment)]
+  expect send_out(edit village, agreed, crew) == [(2, :appointment)]
 }
 
 test "an evening appointment doesn't send a daytime team anywhere else" {
@@ -75,14 +70,14 @@ test "an evening appointment doesn't send a daytime team anywhere else" {
   _ = village.record(visited(103, february_25, :appointment(on_day(-2, :morning))), february_25)
   _ = village.record(visited(101, morning, :appointment(on_day(1, :evening))), morning)
 
-  expect send_out(edit village, on_day(1, :evening)) == [(101, :appointment)]
+  expect send_out(edit village, on_day(1, :evening), crew) == [(101, :appointment)]
   some(:assigned(sent)) = village.status(HouseholdNumber(101)) else panic("101 was given out")
   expect village.hand_back(sent)
 
   evening = on_day(2, :evening)
-  expect send_out(edit village, evening) == [(101, :overdue_appointment)]
+  expect send_out(edit village, evening, crew) == [(101, :overdue_appointment)]
   _ = village.record(visited(101, evening, :interviewed), evening)
-  expect send_out(edit village, on_day(3, :morning))
+  expect send_out(edit village, on_day(3, :morning), crew)
     == [(103, :overdue_appointment), (102, :first_visit)]
 }
 
@@ -93,5 +88,5 @@ test "reserves are released outside the working times, and wait for them" {
   _ = village.record(visited(101, evening, :ineligible), evening)
   expect village.assign(evening, crew)
     == Plan { released: [HouseholdNumber(201)], visits: [], left_over: [] }
-  expect send_out(edit village, on_day(2, :morning)) == [(201, :first_visit)]
+  expect send_out(edit village, on_day(2, :morning), crew) == [(201, :first_visit)]
 }
