@@ -1,8 +1,13 @@
-import ./report { Absence, Outcome, Report }
-import /tests/helpers { on_day, visited }
+import ./report { Outcome, Report }
+import /tests/helpers { on_day, out_at, visited }
 
-fn out_at(whereabouts: Whereabouts, day: Int, time: TimeOfDay, back: TimeOfDay? = none) -> Report {
-  visited(1, on_day(day, time), :away(Absence { whereabouts, back }))
+fn missed_at(
+  whereabouts: Whereabouts,
+  day: Int,
+  time: TimeOfDay,
+  back: TimeOfDay? = none,
+) -> Report {
+  visited(1, on_day(day, time), out_at(whereabouts, back))
 }
 
 fn household_with(reports: [Report]) -> Household {
@@ -27,23 +32,23 @@ test "a household that was never found away teaches nothing" {
 test "anybody who answers the door was home" {
   answer =
     each(Outcome.interviewed, :declined, :appointment(on_day(2, :morning)), :needs_language("teo"))
-  reports = [out_at(:fields, 1, :morning), visited(1, on_day(1, :evening), answer)]
+  reports = [missed_at(:fields, 1, :morning), visited(1, on_day(1, :evening), answer)]
   expect learned(:fields, reports) == [(0, 1), (0, 0), (0, 0), (1, 0)]
 }
 
 test "ineligible and unable say nothing about who was home" {
   ending = visited(1, on_day(1, :evening), each(Outcome.ineligible, :unable))
-  expect learned(:fields, [out_at(:fields, 1, :morning), ending])
+  expect learned(:fields, [missed_at(:fields, 1, :morning), ending])
     == [(0, 1), (0, 0), (0, 0), (0, 0)]
 }
 
 test "a neighbor's word counts once for each time of day until the household is back" {
-  expect learned(:market, [out_at(:market, 1, :morning, :evening)])
+  expect learned(:market, [missed_at(:market, 1, :morning, :evening)])
     == [(0, 1), (0, 1), (0, 1), (1, 0)]
 }
 
 test "a household is learned to be away in just the slots in which its revisit is held back" {
-  told = out_at(:market, 1, each(TimeOfDay.all), each(TimeOfDay.all))
+  told = missed_at(:market, 1, each(TimeOfDay.all), each(TimeOfDay.all))
   back = household_with([told]).expected_back() else panic("the neighbors gave a time")
   slots = [1, 2].flat_map(day => TimeOfDay.all.map(time => on_day(day, time)))
   gone =
@@ -56,9 +61,9 @@ test "a household is learned to be away in just the slots in which its revisit i
 
 test "each miss counts toward the place that was named by then, whichever report came first" {
   told: List<Report> = [
-    out_at(:fields, 1, :morning),
-    out_at(:market, 2, :midday),
-    out_at(:unknown, 3, :evening),
+    missed_at(:fields, 1, :morning),
+    missed_at(:market, 2, :midday),
+    missed_at(:unknown, 3, :evening),
   ]
   reports = each(told, told.reversed())
   expect learned(:fields, reports) == [(0, 1), (0, 0), (0, 0), (0, 0)]
@@ -70,10 +75,10 @@ test "if a slot names two places, each learns its own miss, and the last recorde
   (first, last) =
     each((Whereabouts.fields, Whereabouts.market), (Whereabouts.market, Whereabouts.fields))
   reports = [
-    out_at(:unknown, 1, :morning),
-    out_at(first, 1, :midday, :afternoon),
-    out_at(:unknown, 1, :midday),
-    out_at(last, 1, :midday),
+    missed_at(:unknown, 1, :morning),
+    missed_at(first, 1, :midday, :afternoon),
+    missed_at(:unknown, 1, :midday),
+    missed_at(last, 1, :midday),
     visited(1, on_day(1, :evening), :interviewed),
   ]
   expect learned(first, reports) == [(0, 0), (0, 1), (1, 0), (0, 0)]
@@ -83,10 +88,10 @@ test "if a slot names two places, each learns its own miss, and the last recorde
 test "a household's own revisits go by the place that was named last" {
   var rhythm = Rhythm()
   rhythm.learn_from(household_with([
-    out_at(:market, 1, :afternoon),
-    out_at(:market, 2, :afternoon),
+    missed_at(:market, 1, :afternoon),
+    missed_at(:market, 2, :afternoon),
   ]))
-  told: List<Report> = [out_at(:fields, 1, :morning), out_at(:market, 2, :midday)]
+  told: List<Report> = [missed_at(:fields, 1, :morning), missed_at(:market, 2, :midday)]
   expect rhythm.promise(household_with(each(told, told.reversed())), :afternoon) == 0.25
 }
 
@@ -94,20 +99,20 @@ test "the first guess weighs as much as two visits" {
   var rhythm = Rhythm()
   expect TimeOfDay.all.map(time => rhythm.chance(:fields, time)) == [0.4, 0.45, 0.5, 0.6]
   rhythm.learn_from(household_with([
-    out_at(:fields, 1, :afternoon),
-    out_at(:fields, 2, :afternoon),
+    missed_at(:fields, 1, :afternoon),
+    missed_at(:fields, 2, :afternoon),
   ]))
   expect rhythm.chance(:fields, :afternoon) == 0.25
 }
 
 test "a neighbor's word raises a time's promise, and a household's own miss lowers it" {
-  household = household_with([out_at(:fields, 1, :morning, :afternoon)])
+  household = household_with([missed_at(:fields, 1, :morning, :afternoon)])
   expect TimeOfDay.all.map(time => Rhythm().promise(household, time)) == [0.2, 0.45, 0.75, 0.6]
 }
 
 test "a miss from before a household answered still teaches, and its neighbor's word still holds" {
   answer = each(Outcome.appointment(on_day(3, :morning)), :needs_language("teo"))
-  reports = [out_at(:fields, 1, :morning, :afternoon), visited(1, on_day(2, :evening), answer)]
+  reports = [missed_at(:fields, 1, :morning, :afternoon), visited(1, on_day(2, :evening), answer)]
   expect learned(:fields, reports) == [(0, 1), (0, 1), (1, 0), (1, 0)]
   expect TimeOfDay.all.map(time => Rhythm().promise(household_with(reports), time))
     == [0.4, 0.45, 0.75, 0.6]

@@ -1,4 +1,4 @@
-fn interviewer(languages: [Language], visits: Size) -> Interviewer {
+fn speaker_of(languages: [Language], visits: Size) -> Interviewer {
   Interviewer { id: InterviewerId(0), languages, visits }
 }
 
@@ -10,17 +10,17 @@ fn chosen(households: [List<Language>], team: [Interviewer]) -> List<Size?> {
 }
 
 test "work is spread evenly, and the least urgent household is left out" {
-  team = [interviewer(["lug"], 2), interviewer(["lug"], 2)]
+  team = [speaker_of(["lug"], 2), speaker_of(["lug"], 2)]
   expect chosen([[], [], [], [], []], team) == [0, 1, 0, 1, none]
 }
 
 test "a household waits if nobody speaks any of its languages" {
-  expect chosen([["teo"], ["teo", "lug"]], [interviewer(["lug"], 5)]) == [none, 0]
+  expect chosen([["teo"], ["teo", "lug"]], [speaker_of(["lug"], 5)]) == [none, 0]
   expect chosen([[]], []) == [none]
 }
 
 test "households are handed along to free the only speaker of a language" {
-  team = [interviewer(["teo", "lug"], 1), interviewer(["lug", "xog"], 1), interviewer(["xog"], 1)]
+  team = [speaker_of(["teo", "lug"], 1), speaker_of(["lug", "xog"], 1), speaker_of(["xog"], 1)]
   expect chosen([["lug"], ["xog"], ["teo"]], team) == [1, 2, 0]
 }
 
@@ -57,7 +57,7 @@ test "the households that are paired are those that a full search finds room for
     if all_fit(expected.map(kept => homes[kept]) + [homes[at]], members) { expected.push(at) }
   }
 
-  team = members.map(member => interviewer(codes(member.tongues), member.visits))
+  team = members.map(member => speaker_of(codes(member.tongues), member.visits))
   pairs = pair_up(homes.map(codes), team)
   expect pairs.map(pair => pair.household) == expected
   for at, member in members {

@@ -1,11 +1,7 @@
 import random
 import ./report { Absence, Outcome }
 import ./slot { TimeOfDay }
-import /tests/helpers { away, on_day, visited }
-
-fn any_slot(edit rng: random.Rng, first_day: Int) -> Slot {
-  on_day(first_day + rng.below(3), TimeOfDay.all[rng.below(4)])
-}
+import /tests/helpers { any_slot, away, on_day, visited }
 
 test "misses from before a household answered make no difference to when it's revisited" (
   seed: u32,

@@ -1,9 +1,12 @@
 // What the tests share. A model keeps its own reasoning in its own file.
+import random
 import time
 import /revisit { Village }
 import /rules/household { Status }
 import /rules/protocol { Protocol }
-import /rules/report { Absence, HouseholdNumber, InterviewerId, Language, Outcome, Report }
+import /rules/report {
+  Absence, HouseholdNumber, InterviewerId, Language, Outcome, Report, Whereabouts,
+}
 import /rules/sample { DrawnHousehold, Sample }
 import /rules/slot { Slot, TimeOfDay }
 import /rules/team { Interviewer }
@@ -16,7 +19,19 @@ pub fn date_of(day: Int) -> time.Date {
 
 pub fn on_day(day: Int, at: TimeOfDay) -> Slot { Slot { date: date_of(day), time: at } }
 
+// Ticks count the slots from the morning of day 1, without the library's arithmetic.
+pub fn slot_at(tick: Int) -> Slot { on_day(1 + tick / 4, TimeOfDay.all[tick % 4]) }
+
+// A slot on that day or one of the next two.
+pub fn any_slot(edit rng: random.Rng, first_day: Int) -> Slot {
+  on_day(first_day + rng.below(3), TimeOfDay.all[rng.below(4)])
+}
+
 pub const away: Outcome = :away(Absence {})
+
+pub fn out_at(whereabouts: Whereabouts, back: TimeOfDay? = none) -> Outcome {
+  :away(Absence { whereabouts, back })
+}
 
 pub fn travelling_until(day: Int) -> Outcome { :travelling(date_of(day)) }
 
@@ -60,6 +75,26 @@ pub fn send_out(edit village: Village, slot: Slot, team: [Interviewer]) -> List<
   plan = village.assign(slot, team)
   expect plan.left_over == []
   visits_in(plan)
+}
+
+// Returns the households that a team with room for all would visit, and leaves the village as it
+// is.
+pub fn households_due(take village: Village, slot: Slot) -> List<Int> {
+  village.assign(slot, [interviewer(1, [], 99)]).visits.map(visit => Int(visit.household))
+}
+
+// The chances of being at home, from morning to evening.
+pub fn chances(village: Village, place: Whereabouts) -> List<F64> {
+  TimeOfDay.all.map(time => village.chance_at_home(place, time))
+}
+
+pub fn all_chances(village: Village) -> List<F64> {
+  Whereabouts.all.flat_map(place => chances(village, place))
+}
+
+// Its households are numbered from 1, and it needs no interviews.
+pub fn village_of_size(size: Size, protocol: Protocol = Protocol {}) -> Village {
+  Village(Sample { target: 0, main: drawn(List.filled_by(size, at => at + 1)) }, protocol)
 }
 
 // Household 101 is the main sample, and 201 is the one reserve batch.

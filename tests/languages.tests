@@ -12,7 +12,7 @@ fn village_listing(languages: [Language]) -> Village {
   Village(Sample { target: 1, main }, Protocol {})
 }
 
-fn hear(edit village: Village, slot: Slot, language: Language) {
+fn hear_language(edit village: Village, slot: Slot, language: Language) {
   _ = village.record(visited(1, slot, :needs_language(language)), now)
 }
 
@@ -44,7 +44,7 @@ test "language codes are compared exactly" {
 
 test "the language heard at the door replaces the listed ones, for revisits too" {
   var village = village_listing(["lug", "xog"])
-  hear(edit village, on_day(1, :morning), "teo")
+  hear_language(edit village, on_day(1, :morning), "teo")
   expect languages_sent(village) == ["teo"]
 
   _ = village.record(visited(1, on_day(2, :morning), away), now)
@@ -54,13 +54,16 @@ test "the language heard at the door replaces the listed ones, for revisits too"
 test "the language heard last stands, even if its report came first" {
   var village = village_listing(["lug"])
   heard: List<(Slot, Language)> = [(on_day(1, :evening), "teo"), (on_day(2, :morning), "xog")]
-  for (slot, language) in each(heard, heard.reversed()) { hear(edit village, slot, language) }
+  for (slot, language) in each(heard, heard.reversed()) {
+    hear_language(edit village, slot, language)
+  }
+
   expect languages_sent(village) == ["xog"]
 }
 
 test "of two languages heard in one slot, the one recorded last stands" {
   var village = village_listing([])
-  hear(edit village, on_day(1, :morning), "teo")
-  hear(edit village, on_day(1, :morning), "xog")
+  hear_language(edit village, on_day(1, :morning), "teo")
+  hear_language(edit village, on_day(1, :morning), "xog")
   expect languages_sent(village) == ["xog"]
 }

@@ -5,15 +5,12 @@ import /revisit { Village }
 import /rules/protocol { Protocol }
 import /rules/report { Absence, Outcome, Report, Whereabouts }
 import /rules/sample { Sample }
-import /rules/slot { Slot, TimeOfDay }
-import ./helpers { drawn, on_day, travelling_until, visited }
+import /rules/slot { TimeOfDay }
+import ./helpers { chances, drawn, on_day, slot_at, travelling_until, visited }
 
 const households = [1, 2]
 const last_tick = 5
 const now = on_day(3, :morning)
-
-// Ticks count the slots from the morning of day 1.
-fn slot_at(tick: Int) -> Slot { on_day(1 + tick / 4, TimeOfDay.all[tick % 4]) }
 
 data Lesson { place: Whereabouts, time: TimeOfDay, is_home: Bool }
 
@@ -66,7 +63,7 @@ fn any_absence(edit rng: random.Rng, whereabouts: Whereabouts) -> Outcome {
   :away(Absence { whereabouts, back: TimeOfDay.all.get(rng.below(8)) })
 }
 
-fn any_report(edit rng: random.Rng) -> Report {
+fn any_news(edit rng: random.Rng) -> Report {
   others: List<Outcome> = [
     :interviewed,
     :declined,
@@ -86,21 +83,17 @@ fn any_report(edit rng: random.Rng) -> Report {
   visited(households[rng.below(2)], slot_at(rng.below(last_tick + 1)), outcome)
 }
 
-fn village_after(reports: [Report]) -> Village {
+fn village_taught_by(reports: [Report]) -> Village {
   var village = Village(Sample { target: 1, main: drawn(households) }, Protocol {})
   for report in reports { _ = village.record(report, now) }
   village
 }
 
-fn chances(village: Village, place: Whereabouts) -> List<F64> {
-  TimeOfDay.all.map(time => village.chance_at_home(place, time))
-}
-
 test "each report teaches the place that the model says" (seed: u32) {
   var rng = random.new(seed), reports = List<Report>()
   for _ in 0..16 {
-    reports.push_unique(any_report(edit rng))
-    village = village_after(reports)
+    reports.push_unique(any_news(edit rng))
+    village = village_taught_by(reports)
     lessons = households.flat_map(
       number => lessons_from(reports.filter(report => Int(report.household) == number))
     )
@@ -116,8 +109,8 @@ test "each report teaches the place that the model says" (seed: u32) {
 
 test "news of one place never changes what has been learned about the other" (seed: u32) {
   var rng = random.new(seed), reports = List<Report>()
-  for _ in 0..=rng.below(12) { reports.push(any_report(edit rng)) }
-  var village = village_after(reports)
+  for _ in 0..=rng.below(12) { reports.push(any_news(edit rng)) }
+  var village = village_taught_by(reports)
   (named, other) =
     each((Whereabouts.fields, Whereabouts.market), (Whereabouts.market, Whereabouts.fields))
   before = chances(village, other)

@@ -6,10 +6,10 @@ import /revisit { Village }
 import /rules/protocol { Protocol }
 import /rules/report { Absence, HouseholdNumber, InterviewerId, Language, Outcome, Report }
 import /rules/sample { DrawnHousehold, Sample }
-import /rules/slot { Slot, TimeOfDay }
+import /rules/slot { TimeOfDay }
 import /rules/team { Interviewer }
 import /rules/visit { Visit }
-import ./helpers { away, interviewer, on_day, travelling_until }
+import ./helpers { away, interviewer, slot_at, travelling_until }
 
 const codes: List<Language> = ["lug", "teo", "xog"]
 
@@ -19,9 +19,6 @@ const crew: List<Interviewer> = [
   interviewer(1, ["teo"], 1),
   interviewer(2, ["xog"], 1),
 ]
-
-// Slots are counted from the first morning, without the library's arithmetic.
-fn slot_at(tick: Int) -> Slot { on_day(1 + tick / 4, TimeOfDay.all[tick % 4]) }
 
 // One giving-out of a visit. Its position in `Field.given` tells it from any that looks the same.
 data Errand { visit: Visit, tick: Int, position: Int }

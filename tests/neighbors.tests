@@ -1,29 +1,26 @@
 // A household isn't given up on until it has been tried at the time that its neighbors gave last.
 import time
 import /revisit { Village }
-import /rules/household { Status }
 import /rules/protocol { Protocol }
-import /rules/report { Absence, HouseholdNumber }
+import /rules/report { HouseholdNumber }
 import /rules/slot { Slot, TimeOfDay }
 import /rules/team { Interviewer }
-import ./helpers { away, empty_plan, interviewer, on_day, send_out, village_of_101, visited }
+import ./helpers {
+  away, empty_plan, interviewer, on_day, out_at, report_on, send_out, village_of_101, visited,
+}
 
 const home = HouseholdNumber(101)
 const crew: List<Interviewer> = [interviewer(1, ["lug"], 4)]
-
-fn miss(edit village: Village, slot: Slot, back: TimeOfDay) -> Status {
-  village.record(visited(101, slot, :away(Absence { back })), slot)
-}
 
 // Household 101 has had its required attempts, none of them at midday. At the last, neighbors said
 // when it's back.
 fn after_four_misses(back: TimeOfDay) -> Village {
   var village = village_of_101()
   for at in [TimeOfDay.morning, :afternoon, :evening] {
-    _ = village.record(visited(101, on_day(1, at), away), on_day(1, at))
+    _ = report_on(edit village, 101, on_day(1, at), away)
   }
 
-  _ = miss(edit village, on_day(2, :evening), back)
+  _ = report_on(edit village, 101, on_day(2, :evening), out_at(:unknown, back))
   village
 }
 
@@ -33,7 +30,8 @@ test "a time that neighbors give at the last attempt is tried before the househo
   expect village.outstanding().map(one => (one.household, one.attempts)) == [(home, 4)]
   expect village.assign(on_day(3, :morning), crew) == empty_plan
   expect send_out(edit village, on_day(3, :midday), crew) == [(101, :revisit)]
-  expect miss(edit village, on_day(3, :midday), :morning) == :unreachable
+  expect report_on(edit village, 101, on_day(3, :midday), out_at(:unknown, :morning))
+    == :unreachable
   expect village.assign(on_day(3, :afternoon), crew).released == [HouseholdNumber(201)]
 }
 
@@ -67,8 +65,9 @@ test "the neighbors' time isn't tried sooner than they said" {
 
 test "only the time that neighbors gave last keeps a household open" {
   var village = after_four_misses(:midday)
-  expect miss(edit village, on_day(2, :morning), :evening) == :waiting
-  expect miss(edit village, on_day(2, :evening), :morning) == :unreachable
+  expect report_on(edit village, 101, on_day(2, :morning), out_at(:unknown, :evening)) == :waiting
+  expect report_on(edit village, 101, on_day(2, :evening), out_at(:unknown, :morning))
+    == :unreachable
 }
 
 test "a miss at the neighbors' time from before the household answered doesn't count as trying it" {
@@ -82,6 +81,8 @@ test "the neighbors' time holds even on the last day of the calendar" {
   var village = village_of_101(Protocol { attempts: 2, times_of_day: 2, days: 1 })
   date = time.Date { year: 9999, month: 12, day: 31 }
   expect date.plus_days(1) is none
-  expect miss(edit village, Slot { date, time: :midday }, :evening) == :waiting
-  expect miss(edit village, Slot { date, time: :evening }, :morning) == :waiting
+  expect report_on(edit village, 101, Slot { date, time: :midday }, out_at(:unknown, :evening))
+    == :waiting
+  expect report_on(edit village, 101, Slot { date, time: :evening }, out_at(:unknown, :morning))
+    == :waiting
 }

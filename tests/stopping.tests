@@ -12,7 +12,7 @@ const morning = on_day(1, :morning)
 const midday = on_day(1, :midday)
 
 // A report from interviewer 2's morning arrives at midday.
-fn hear(edit village: Village, household: Int, outcome: Outcome) {
+fn hear_from_colleague(edit village: Village, household: Int, outcome: Outcome) {
   report = Report { ..visited(household, morning, outcome), interviewer: InterviewerId(2) }
   _ = village.record(report, midday)
 }
@@ -30,10 +30,10 @@ fn after_the_mornings_news() -> (Village, List<Visit>) {
   visits = village.assign(midday, crew).visits
   expect visits.size == 4 and village.visits_to_stop(crew) == []
 
-  hear(edit village, 103, :needs_language("teo"))
-  hear(edit village, 102, travelling_until(5))
-  hear(edit village, 101, :appointment(on_day(3, :evening)))
-  hear(edit village, 104, :appointment(midday))
+  hear_from_colleague(edit village, 103, :needs_language("teo"))
+  hear_from_colleague(edit village, 102, travelling_until(5))
+  hear_from_colleague(edit village, 101, :appointment(on_day(3, :evening)))
+  hear_from_colleague(edit village, 104, :appointment(midday))
   (village, visits)
 }
 
@@ -99,8 +99,8 @@ test "the first reason that applies is given, even if the trip governs" {
   var village = village_of_101()
   booking = visited(101, on_day(0, :evening), :appointment(on_day(3, :evening)))
   _ = village.assign(midday, crew)
-  hear(edit village, 101, :needs_language("teo"))
-  hear(edit village, 101, travelling_until(each(2, 3, 5)))
+  hear_from_colleague(edit village, 101, :needs_language("teo"))
+  hear_from_colleague(edit village, 101, travelling_until(each(2, 3, 5)))
   expect reasons(village) == [(101, :before_return)]
   _ = village.record(booking, midday)
   expect reasons(village) == [(101, :before_appointment)]
@@ -110,6 +110,6 @@ test "a miss, an overdue appointment or a trip that ends that day doesn't stop a
   var village = village_of_101()
   now = on_day(2, :morning)
   expect village.assign(now, crew).visits.size == 1
-  hear(edit village, 101, each(away, :appointment(midday), travelling_until(2)))
+  hear_from_colleague(edit village, 101, each(away, :appointment(midday), travelling_until(2)))
   expect reasons(village) == []
 }

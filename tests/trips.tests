@@ -2,28 +2,24 @@
 import /revisit { Village }
 import /rules/household { Status }
 import /rules/protocol { Protocol }
-import /rules/report { HouseholdNumber, Outcome, Report, Whereabouts }
+import /rules/report { HouseholdNumber, Outcome, Report }
 import /rules/sample { Sample }
 import /rules/slot { TimeOfDay }
 import /rules/team { Interviewer }
 import /rules/visit { LeftOver }
 import ./helpers {
-  after_three_misses, away, date_of, drawn, empty_plan, interviewer, on_day, report_on,
+  after_three_misses, all_chances, away, date_of, drawn, empty_plan, interviewer, on_day, report_on,
   required_misses, send_out, travelling_until, village_of_101, visited,
 }
 
 const crew: List<Interviewer> = [interviewer(1, ["lug", "teo"], 9)]
 
-fn chances(village: Village) -> List<F64> {
-  Whereabouts.all.flat_map(place => TimeOfDay.all.map(time => village.chance_at_home(place, time)))
-}
-
 test "a trip isn't an attempt, and the village learns nothing from it" {
   var village = after_three_misses()
-  before = chances(village)
+  before = all_chances(village)
   expect report_on(edit village, 101, on_day(2, :evening), travelling_until(4))
     == :travelling(date_of(4))
-  expect chances(village) == before
+  expect all_chances(village) == before
   expect village.progress().open == 1
 
   for at in TimeOfDay.all { expect village.assign(on_day(3, at), crew) == empty_plan }

@@ -7,14 +7,12 @@ import /rules/household { Status }
 import /rules/protocol { Protocol }
 import /rules/report { HouseholdNumber, Outcome }
 import /rules/sample { Sample }
-import /rules/slot { Slot, TimeOfDay }
+import /rules/slot { TimeOfDay }
 import /rules/visit { StopReason, VisitToStop }
-import ./helpers { away, date_of, drawn, interviewer, on_day, travelling_until, visited }
+import ./helpers { away, date_of, drawn, interviewer, slot_at, travelling_until, visited }
 
-// Ticks count the slots from the morning of day 1.
+// The day that `slot_at(tick)` is on.
 fn day_of(tick: Int) -> Int { 1 + tick / 4 }
-
-fn slot_at(tick: Int) -> Slot { on_day(day_of(tick), TimeOfDay.all[tick % 4]) }
 
 type News = miss | barrier | booking(tick: Int) | trip(day: Int)
 
@@ -114,7 +112,7 @@ fn any_knock(edit rng: random.Rng) -> Knock {
   Knock { tick, news }
 }
 
-fn village_after(knocks: [Knock], waiting_days: Size?) -> Village {
+fn village_after_knocks(knocks: [Knock], waiting_days: Size?) -> Village {
   protocol = Protocol { attempts: 2, times_of_day: 2, days: 1, waiting_days }
   var village = Village(Sample { target: 1, main: drawn([1]) }, protocol)
   for knock in knocks {
@@ -125,7 +123,7 @@ fn village_after(knocks: [Knock], waiting_days: Size?) -> Village {
 }
 
 fn check_status(knocks: [Knock], limit: Size?) {
-  village = village_after(knocks, limit)
+  village = village_after_knocks(knocks, limit)
   model = Model(knocks)
   status = model.status(limit)
   expect village.status(HouseholdNumber(1)) == status
@@ -157,7 +155,8 @@ test "the limit changes no plan, and nobody is sent before a return date" (seed:
   times = TimeOfDay.all[..2 + rng.below(3)]
   limit = rng.below(4)
   for tick in 0..60 {
-    var limited = village_after(knocks, limit), unlimited = village_after(knocks, none)
+    var limited = village_after_knocks(knocks, limit)
+    var unlimited = village_after_knocks(knocks, none)
     limited.set_working_times(times)
     unlimited.set_working_times(times)
 
@@ -177,7 +176,9 @@ test "the limit changes no plan, and nobody is sent before a return date" (seed:
 }
 
 test "a visit that's out is listed just when the news goes against it" (seed: u32) {
-  var rng = random.new(seed), village = village_after([], rng.below(8)), knocks = List<Knock>()
+  var rng = random.new(seed)
+  var village = village_after_knocks([], rng.below(8))
+  var knocks = List<Knock>()
   tick = rng.below(last_tick + 12)
   team = [interviewer(2, ["lug"], 1)]
   visit = village.assign(slot_at(tick), team).visits[0]

@@ -7,14 +7,10 @@ import /rules/report { Absence, HouseholdNumber, InterviewerId, Outcome, Report,
 import /rules/sample { Sample }
 import /rules/slot { Slot, TimeOfDay }
 import /rules/visit { Plan, Visit }
-import ./helpers { drawn, interviewer, on_day, travelling_until }
+import ./helpers { all_chances, any_slot, drawn, interviewer, on_day, travelling_until }
 
 const households = [0, 1, 2]
 const now = on_day(3, :evening)
-
-fn any_slot(edit rng: random.Rng, first_day: Int) -> Slot {
-  on_day(first_day + rng.below(3), TimeOfDay.all[rng.below(4)])
-}
 
 fn any_report(edit rng: random.Rng) -> Report {
   outcome: Outcome = match rng.below(24) {
@@ -56,11 +52,7 @@ fn check_alike(village: Village, model: Village, slot: Slot) {
   expect village.progress() == model.progress()
   expect village.outstanding() == model.outstanding()
   expect plan_for(village, slot) == plan_for(model, slot)
-  for place in Whereabouts.all {
-    for time in TimeOfDay.all {
-      expect village.chance_at_home(place, time) == model.chance_at_home(place, time)
-    }
-  }
+  expect all_chances(village) == all_chances(model)
 }
 
 test "a village is just as if its withdrawn reports had never been sent" (seed: u32) {

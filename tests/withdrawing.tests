@@ -1,11 +1,11 @@
 // A report that was entered by mistake can be taken back.
 import /revisit { Village }
 import /rules/progress { Outstanding, Progress }
-import /rules/report { HouseholdNumber, InterviewerId, Outcome, Report, Whereabouts }
-import /rules/slot { Slot, TimeOfDay }
+import /rules/report { HouseholdNumber, InterviewerId, Outcome, Report }
+import /rules/slot { Slot }
 import /rules/team { Interviewer }
 import ./helpers {
-  after_three_misses, away, date_of, empty_plan, interviewer, on_day, travelling_until,
+  after_three_misses, all_chances, away, date_of, empty_plan, interviewer, on_day, travelling_until,
   village_of_101, visited, visits_in,
 }
 
@@ -23,7 +23,7 @@ fn enter(edit village: Village, slot: Slot, outcome: Outcome) -> Report {
   report
 }
 
-fn after_four_misses() -> Village {
+fn with_101_unreachable() -> Village {
   var village = after_three_misses()
   _ = enter(edit village, on_day(2, :evening), away)
   village
@@ -65,7 +65,7 @@ test "a batch that was released by mistake stays released" {
 }
 
 test "a withdrawn miss is no attempt and teaches nothing, until it's sent again" {
-  var village = after_four_misses()
+  var village = with_101_unreachable()
   expect village.status(home) == :unreachable
   mistake = visited(101, midday, away)
   expect village.withdraw(mistake) == :waiting
@@ -73,17 +73,13 @@ test "a withdrawn miss is no attempt and teaches nothing, until it's sent again"
 
   var unmistaken = village_of_101()
   for slot in [morning, afternoon, on_day(2, :evening)] { _ = enter(edit unmistaken, slot, away) }
-  for place in Whereabouts.all {
-    for time in TimeOfDay.all {
-      expect village.chance_at_home(place, time) == unmistaken.chance_at_home(place, time)
-    }
-  }
+  expect all_chances(village) == all_chances(unmistaken)
 
   expect village.record(mistake, on_day(2, :evening)) == :unreachable
 }
 
 test "without its appointment, a household's earlier misses count again" {
-  var village = after_four_misses()
+  var village = with_101_unreachable()
   agreed = on_day(4, :evening)
   mistake = enter(edit village, on_day(3, :morning), :appointment(agreed))
   expect village.outstanding() == [Outstanding { ..waiting_after(0), status: :booked(agreed) }]
