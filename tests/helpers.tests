@@ -92,6 +92,11 @@ pub fn all_chances(village: Village) -> List<F64> {
   Whereabouts.all.flat_map(place => chances(village, place))
 }
 
+// Households 1 and 2 are the main sample, and 3 is the one reserve batch.
+pub fn small_village() -> Village {
+  Village(Sample { target: 2, main: drawn([1, 2]), reserves: [drawn([3])] }, Protocol {})
+}
+
 // Its households are numbered from 1, and it needs no interviews.
 pub fn village_of_size(size: Size, protocol: Protocol = Protocol {}) -> Village {
   Village(Sample { target: 0, main: drawn(List.filled_by(size, at => at + 1)) }, protocol)

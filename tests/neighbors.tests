@@ -1,16 +1,80 @@
-// A household isn't given up on until it has been tried at the time that its neighbors gave last.
+// A household isn't revisited before the time that its neighbors gave last, and isn't given up on
+// until it has been tried then.
 import time
 import /revisit { Village }
 import /rules/protocol { Protocol }
-import /rules/report { HouseholdNumber }
+import /rules/report { HouseholdNumber, Outcome }
 import /rules/slot { Slot, TimeOfDay }
 import /rules/team { Interviewer }
 import ./helpers {
-  away, empty_plan, interviewer, on_day, out_at, report_on, send_out, village_of_101, visited,
+  away, empty_plan, households_due, interviewer, on_day, out_at, report_on, report_on_all, send_out,
+  village_of_101, village_of_size, visited,
 }
 
 const home = HouseholdNumber(101)
+const start = on_day(1, :morning)
 const crew: List<Interviewer> = [interviewer(1, ["lug"], 4)]
+
+test "a household isn't visited before the neighbors expect it back" {
+  var village = village_of_size(1)
+  _ = report_on(edit village, 1, start, out_at(:market, :afternoon))
+  expect households_due(village, on_day(1, :midday)) == []
+  expect households_due(village, on_day(1, :afternoon)) == [1]
+}
+
+test "back in the morning, said in the afternoon, means tomorrow" {
+  var village = village_of_size(1)
+  _ = report_on(edit village, 1, on_day(1, :afternoon), out_at(:unknown, :morning))
+  expect households_due(village, on_day(1, :evening)) == []
+  expect households_due(village, on_day(2, :morning)) == [1]
+}
+
+test "back in the morning, said in the morning, means today" {
+  var village = village_of_size(1)
+  _ = report_on(edit village, 1, start, out_at(:unknown, :morning))
+  expect households_due(village, on_day(1, :evening)) == [1]
+}
+
+test "the time that neighbors gave last stands, even if its report came first" {
+  var village = village_of_size(1, Protocol { attempts: 6 })
+  told: List<(Slot, Outcome)> = [
+    (start, out_at(:fields, :midday)),
+    (on_day(2, :morning), out_at(:fields, :evening)),
+  ]
+  for (slot, outcome) in each(told, told.reversed()) {
+    _ = report_on(edit village, 1, slot, outcome)
+  }
+
+  expect households_due(village, on_day(2, each(:midday, :afternoon))) == []
+  expect households_due(village, on_day(2, :evening)) == [1]
+}
+
+test "neighbors can bring the time forward" {
+  var village = village_of_size(1)
+  _ = report_on(edit village, 1, start, out_at(:fields, :evening))
+  _ = report_on(edit village, 1, on_day(1, :midday), out_at(:fields, :afternoon))
+  expect households_due(village, on_day(1, :afternoon)) == [1]
+}
+
+test "a household isn't closed until it has been tried at the time that its neighbors give" {
+  // The village's other farmers are home in the afternoon, and not at midday.
+  var village = village_of_size(6)
+  report_on_all(edit village, [2, 3, 4, 5, 6], start, out_at(:fields, :afternoon))
+  report_on_all(edit village, [2, 3, 4, 5, 6], on_day(1, :afternoon), :interviewed)
+  for slot in [start, on_day(1, :evening), on_day(2, :evening)] {
+    _ = report_on(edit village, 1, slot, out_at(:fields, :midday))
+  }
+
+  expect TimeOfDay.all.filter(time => households_due(village, on_day(3, time)) == [1]) == [:midday]
+}
+
+test "the last attempt doesn't wait for a neighbor's time that the team doesn't work, or has tried" {
+  times: List<TimeOfDay> = [:morning, :midday, :afternoon]
+  var village = village_of_size(1, Protocol { attempts: 3, times_of_day: 2, working_times: times })
+  _ = report_on(edit village, 1, start, out_at(:fields, each(:evening, :midday)))
+  _ = report_on(edit village, 1, on_day(1, :midday), away)
+  expect times.filter(time => households_due(village, on_day(30, time)) == [1]) == [:afternoon]
+}
 
 // Household 101 has had its required attempts, none of them at midday. At the last, neighbors said
 // when it's back.
