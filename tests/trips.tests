@@ -2,9 +2,9 @@
 import /revisit { Village }
 import /rules/household { Status }
 import /rules/protocol { Protocol }
-import /rules/report { HouseholdNumber, Outcome, Report }
+import /rules/report { HouseholdNumber, InterviewerId, Outcome, Report }
 import /rules/sample { Sample }
-import /rules/slot { TimeOfDay }
+import /rules/slot { Slot, TimeOfDay }
 import /rules/team { Interviewer }
 import /rules/visit { LeftOver }
 import ./helpers {
@@ -101,18 +101,26 @@ test "a trip that was cancelled or replaced doesn't keep later misses from count
 test "an appointment cancels a trip from its slot on, and a language barrier from the next" {
   var village = village_of_101()
   agreed = on_day(2, :evening)
-  (outcome, cancels_from, status) = each(
-    (Outcome.needs_language("teo"), TimeOfDay.afternoon, Status.waiting),
-    (Outcome.appointment(agreed), TimeOfDay.midday, Status.booked(agreed)),
+  (outcome, slots_to_cancel, status) = each(
+    (Outcome.needs_language("teo"), 1, Status.waiting),
+    (Outcome.appointment(agreed), 0, Status.booked(agreed)),
   )
-  answered = each(TimeOfDay.all)
-  reports: List<Report> = [
-    visited(101, on_day(1, :midday), travelling_until(5)),
-    visited(101, on_day(1, answered), outcome),
-  ]
-  for one in each(reports, reports.reversed()) { _ = village.record(one, on_day(1, :evening)) }
-  expect village.status(HouseholdNumber(101))
-    == if Int(answered) < Int(cancels_from) { Status.travelling(date_of(5)) } else { status }
+
+  // The trip may be a colleague's news, and the reports may come in either order, on time or late.
+  trip = Report {
+    ..visited(101, on_day(1, each(:morning, :midday)), travelling_until(5)),
+    interviewer: InterviewerId(each(1, 2)),
+  }
+
+  answer = visited(101, on_day(1, each(TimeOfDay.all)), outcome)
+  (first, second) = each((trip, answer), (answer, trip))
+  late: Slot? = each(none, on_day(1, :evening))
+
+  is_cancelled = Int(answer.slot.time) - Int(trip.slot.time) >= slots_to_cancel
+  expected = if is_cancelled { status } else { Status.travelling(date_of(5)) }
+  _ = village.record(first, late else first.slot)
+  expect village.record(second, late else second.slot) == expected
+  expect village.status(HouseholdNumber(101)) == expected
 }
 
 const no_ateso = interviewer(1, ["lug"], 4)
@@ -124,7 +132,7 @@ const translated_trip = Report {
   interviewer: translator.id,
 }
 
-test "a trip that was heard of through a translator holds, and so does the language" {
+test "after a trip that was heard of through a translator, the return visit needs that language" {
   var village = village_of_101()
   reports: List<Report> = [
     visited(101, translated_trip.slot, :needs_language("teo")),
@@ -144,18 +152,6 @@ test "a trip that was heard of through a translator holds, and so does the langu
   expect village.assign(on_day(5, :morning), both).visits
       .map(visit => (visit.interviewer, visit.purpose))
     == [(translator.id, :return_visit)]
-}
-
-test "a colleague's trip outlasts a language barrier in its slot, but not a later one or a booking" {
-  var village = village_of_101()
-  _ = village.record(translated_trip, translated_trip.slot)
-  agreed = on_day(2, :evening)
-  (at, outcome, status) = each(
-    (TimeOfDay.morning, Outcome.needs_language("teo"), Status.travelling(date_of(5))),
-    (TimeOfDay.midday, Outcome.needs_language("teo"), Status.waiting),
-    (TimeOfDay.morning, Outcome.appointment(agreed), Status.booked(agreed)),
-  )
-  expect report_on(edit village, 101, on_day(1, at), outcome) == status
 }
 
 // A barrier, `translated_trip` and four misses, as they were saved by a build that took the trip
