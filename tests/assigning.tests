@@ -1,4 +1,5 @@
 import /revisit { Village }
+import /rules/progress { Progress }
 import /rules/protocol { Protocol }
 import /rules/report { HouseholdNumber, InterviewerId, Report }
 import /rules/sample { Sample }
@@ -150,4 +151,17 @@ test "released reserves are given out at once, apart from one that has declined"
   plan = village.assign(on_day(1, :midday), crew)
   expect plan.released == [HouseholdNumber(2), HouseholdNumber(3)]
   expect plan.visits.map(visit => Int(visit.household)) == [3]
+}
+
+test "a batch that has all declined in reserve is released with the next, and only then counted" {
+  sample = Sample { target: 1, main: drawn([101]), reserves: [drawn([201]), drawn([301])] }
+  var village = Village(sample, Protocol {})
+  expect report_on(edit village, 201, start, :declined) == :declined
+  expect village.progress().declined == 0
+  _ = report_on(edit village, 101, start, :ineligible)
+
+  plan = village.assign(on_day(1, :midday), [interviewer(1, ["lug"], 4)])
+  expect plan.released == [HouseholdNumber(201), HouseholdNumber(301)]
+  expect visits_in(plan) == [(301, :first_visit)] and plan.left_over == []
+  expect village.progress() is Progress { released_batches: 2, declined: 1, .. }
 }

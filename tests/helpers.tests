@@ -83,6 +83,11 @@ pub fn households_due(take village: Village, slot: Slot) -> List<Int> {
   village.assign(slot, [interviewer(1, [], 99)]).visits.map(visit => Int(visit.household))
 }
 
+// Describes each outstanding household, in drawn order.
+pub fn statuses_and_attempts(village: Village) -> List<(Status, Size)> {
+  village.outstanding().map(one => (one.status, one.attempts))
+}
+
 // The chances of being at home, from morning to evening.
 pub fn chances(village: Village, place: Whereabouts) -> List<F64> {
   TimeOfDay.all.map(time => village.chance_at_home(place, time))

@@ -6,9 +6,10 @@ import /rules/protocol { Protocol }
 import /rules/report { HouseholdNumber, Outcome }
 import /rules/slot { Slot, TimeOfDay }
 import /rules/team { Interviewer }
+import /rules/visit { LeftOver, Plan }
 import ./helpers {
   away, empty_plan, households_due, interviewer, on_day, out_at, report_on, report_on_all, send_out,
-  village_of_101, village_of_size, visited,
+  statuses_and_attempts, village_of_101, village_of_size, visited,
 }
 
 const home = HouseholdNumber(101)
@@ -97,6 +98,46 @@ test "a time that neighbors give at the last attempt is tried before the househo
   expect report_on(edit village, 101, on_day(3, :midday), out_at(:unknown, :morning))
     == :unreachable
   expect village.assign(on_day(3, :afternoon), crew).released == [HouseholdNumber(201)]
+}
+
+test "each untried time that neighbors go on to give earns one more revisit" {
+  var village = village_of_101(Protocol { attempts: 2, times_of_day: 2, days: 1 })
+  _ = report_on(edit village, 101, start, away)
+  _ = report_on(edit village, 101, on_day(1, :midday), out_at(:unknown, :afternoon))
+  expect statuses_and_attempts(village) == [(:waiting, 2)]
+
+  afternoon = on_day(1, :afternoon)
+  expect send_out(edit village, afternoon, crew) == [(101, :revisit)]
+  _ = report_on(edit village, 101, afternoon, out_at(:unknown, :evening))
+  expect statuses_and_attempts(village) == [(:waiting, 3)]
+
+  evening = on_day(1, :evening)
+  expect send_out(edit village, evening, crew) == [(101, :revisit)]
+  expect report_on(edit village, 101, evening, out_at(:unknown, :morning)) == :unreachable
+}
+
+test "an extra revisit that there's no room for waits for the neighbors' time the next day" {
+  var village = after_four_misses(:midday)
+  expect village.assign(on_day(3, :midday), [interviewer(1, ["lug"], 0)]) == Plan {
+    ..empty_plan,
+    left_over: [LeftOver { household: home, purpose: :revisit, obstacle: :no_room }],
+  }
+
+  expect village.assign(on_day(3, :afternoon), crew) == empty_plan
+  expect send_out(edit village, on_day(4, :midday), crew) == [(101, :revisit)]
+}
+
+test "if the miss at the neighbors' time is withdrawn, it's owed again, and the reserve stays" {
+  var village = after_four_misses(:midday)
+  fifth = visited(101, on_day(3, :midday), away)
+  expect village.record(fifth, fifth.slot) == :unreachable
+  expect village.assign(on_day(3, :afternoon), []).released == [HouseholdNumber(201)]
+
+  expect village.withdraw(fifth) == :waiting
+  expect statuses_and_attempts(village) == [(:waiting, 4), (:waiting, 0)]
+  expect village.progress().released_batches == 1
+  expect send_out(edit village, on_day(3, :evening), crew) == [(201, :first_visit)]
+  expect send_out(edit village, on_day(4, :midday), crew) == [(101, :revisit)]
 }
 
 test "a time that has been tried doesn't keep a household open" {

@@ -5,7 +5,8 @@ import /rules/protocol { Protocol }
 import /rules/report { HouseholdNumber, InterviewerId, Outcome, Report }
 import /rules/sample { Sample }
 import ./helpers {
-  after_three_misses, away, drawn, interviewer, on_day, small_village, village_of_101, visited,
+  after_three_misses, away, drawn, interviewer, on_day, report_on, small_village, village_of_101,
+  visited,
 }
 
 const now = on_day(1, :midday)
@@ -20,6 +21,18 @@ test "an interview outside the released sample doesn't count" {
   var village = small_village()
   expect village.record(visited(3, now, :interviewed), now) fails :not_released
   expect village.record(visited(4, now, :interviewed), now) fails :not_in_sample
+}
+
+test "an interview that was turned away in reserve counts if it's sent again after the release" {
+  var village = village_of_101()
+  interview = visited(201, on_day(1, :morning), :interviewed)
+  expect village.record(interview, interview.slot) fails :not_released
+
+  _ = report_on(edit village, 101, on_day(3, :morning), :ineligible)
+  midday = on_day(3, :midday)
+  expect village.assign(midday, []).released == [HouseholdNumber(201)]
+  expect village.record(interview, midday) == :interviewed
+  expect village.progress().verdict == :leave
 }
 
 test "a refusal from outside the sample is turned away" {

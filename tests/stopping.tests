@@ -1,11 +1,15 @@
 // News that arrives while a visit is out can make it wrong, and the field program has to be told.
 import /revisit { Village }
+import /rules/progress { Progress }
 import /rules/protocol { Protocol }
 import /rules/report { HouseholdNumber, InterviewerId, Outcome, Report }
 import /rules/sample { DrawnHousehold, Sample }
 import /rules/team { Interviewer, ListedTwice }
 import /rules/visit { StopReason, Visit, VisitToStop }
-import ./helpers { away, drawn, interviewer, on_day, travelling_until, village_of_101, visited }
+import ./helpers {
+  away, date_of, drawn, empty_plan, interviewer, on_day, report_on, send_out, statuses_and_attempts,
+  travelling_until, village_of_101, visited,
+}
 
 const crew: List<Interviewer> = [interviewer(1, ["lug"], 4)]
 const morning = on_day(1, :morning)
@@ -70,6 +74,37 @@ test "a listed visit is handed back just as it was listed" {
   expect village.hand_back(first.visit)
   expect village.status(HouseholdNumber(101)) == :booked(on_day(3, :evening))
   expect reasons(village) == [(102, :before_return), (103, :no_shared_language)]
+}
+
+test "a household isn't deferred or replaced until the visit that's listed is handed back" {
+  var village = village_of_101()
+  visit = village.assign(midday, crew).visits[0]
+  expect visit.purpose == :first_visit
+  hear_from_colleague(edit village, 101, travelling_until(30))
+  expect village.status(visit.household) == :assigned(visit)
+  expect reasons(village) == [(101, :before_return)]
+  expect village.progress() is Progress { open: 1, deferred: 0, .. }
+
+  afternoon = on_day(1, :afternoon)
+  expect village.assign(afternoon, crew) == empty_plan
+  expect village.hand_back(visit)
+  expect village.status(visit.household) == :deferred(date_of(30))
+  expect village.assign(afternoon, crew).released == [HouseholdNumber(201)]
+}
+
+test "a listed visit that's made all the same ends with its report, and the appointment stands" {
+  var village = village_of_101()
+  visit = village.assign(midday, crew).visits[0]
+  agreed = on_day(3, :evening)
+  hear_from_colleague(edit village, 101, :appointment(agreed))
+  expect visit.purpose == :first_visit and reasons(village) == [(101, :before_appointment)]
+
+  _ = report_on(edit village, 101, midday, away)
+  expect statuses_and_attempts(village) == [(:booked(agreed), 1)]
+  expect reasons(village) == []
+  expect not village.hand_back(visit)
+  expect village.assign(on_day(3, :afternoon), crew) == empty_plan
+  expect send_out(edit village, agreed, crew) == [(101, :appointment)]
 }
 
 test "withdrawing the trip that led to a return visit stops it for the trip before" {

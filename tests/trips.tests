@@ -9,7 +9,7 @@ import /rules/team { Interviewer }
 import /rules/visit { LeftOver }
 import ./helpers {
   after_three_misses, all_chances, away, date_of, drawn, empty_plan, interviewer, on_day, report_on,
-  required_misses, send_out, travelling_until, village_of_101, visited,
+  required_misses, send_out, statuses_and_attempts, travelling_until, village_of_101, visited,
 }
 
 const crew: List<Interviewer> = [interviewer(1, ["lug", "teo"], 9)]
@@ -26,7 +26,7 @@ test "a trip isn't an attempt, and the village learns nothing from it" {
   expect village.progress().verdict == :stay
   expect send_out(edit village, on_day(4, :morning), crew) == [(101, :return_visit)]
   expect report_on(edit village, 101, on_day(4, :morning), away) == :waiting
-  expect village.outstanding().map(one => (one.status, one.attempts)) == [(:waiting, 1)]
+  expect statuses_and_attempts(village) == [(:waiting, 1)]
 }
 
 test "a late report of a trip reopens an unreachable household" {
@@ -37,7 +37,7 @@ test "a late report of a trip reopens an unreachable household" {
 
   (back, status, attempts) = each((3, Status.travelling(date_of(3)), 0), (2, Status.waiting, 1))
   expect village.record(visited(101, on_day(1, :evening), travelling_until(back)), now) == status
-  expect village.outstanding().map(one => (one.status, one.attempts)) == [(status, attempts)]
+  expect statuses_and_attempts(village) == [(status, attempts)]
 }
 
 test "a return date has to be later than the visit's date" {
