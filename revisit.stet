@@ -139,10 +139,11 @@ export fn Village.set_working_times(edit self, times: [TimeOfDay]) fails TooFewT
   claim every number: HouseholdNumber {
     match ((old self).status(number), @status(number)) {
       (some(:waiting), some(:unreachable)) => any time in old @protocol.working_times {
-        @households[number].is_owed_a_try_at(time) and not times.has(time)
+        @households[number].is_untried_neighbors_time(time) and not times.has(time)
       }
       (some(:unreachable), some(:waiting)) => any time in times {
-        @households[number].is_owed_a_try_at(time) and not (old @protocol).working_times.has(time)
+        @households[number].is_untried_neighbors_time(time)
+          and not (old @protocol).working_times.has(time)
       }
       (before, after) => before == after
     }
@@ -320,7 +321,9 @@ export fn Village.withdraw(edit self, report: Report) -> Status fails BadWithdra
 export fn Village.status(self, household: HouseholdNumber) -> Status? {
   claim if result is some(:unreachable) { @households[household].was_tried_as_required(@protocol) }
   claim if result is some(:unreachable) {
-    every time in @protocol.working_times { not @households[household].is_owed_a_try_at(time) }
+    every time in @protocol.working_times {
+      not @households[household].is_untried_neighbors_time(time)
+    }
   }
 
   claim (result is none) == not @households.has(household)

@@ -39,7 +39,7 @@ pub type Household {
   pub readonly listed_languages: List<Language>,
   pub readonly reports: List<Report>,
   pub readonly open_visit: Visit? = none,
-  // A withdrawal while no visit is open counts as one too.
+  // The number for its open visit, or for its next. `Visit.earlier_hand_backs` explains it.
   pub readonly hand_backs: Size = 0,
 }
   claim if @open_visit is some(visit) { visit.earlier_hand_backs == @hand_backs }
@@ -78,10 +78,6 @@ fn settles(report: Report, visit: Visit) -> Bool {
 
 pub fn Household.withdraw(edit self, report: Report) {
   @reports.retain(kept => kept != report)
-
-  // The household may now be given out again in the slot of a visit that has ended. This tells the
-  // two visits apart, or a late hand-back of the first would end the second. While a visit is open
-  // there's no need: it's later than those, and it takes a hand-back or a withdrawal to undo it.
   if @open_visit is none { @hand_backs += 1 }
 }
 
@@ -123,7 +119,7 @@ pub fn Household.status(self, protocol: Protocol) -> Status {
     @appointment() is none
       and (@is_owed_a_speaker()
         or not @was_tried_as_required(protocol)
-        or any time in protocol.working_times { @is_owed_a_try_at(time) })
+        or any time in protocol.working_times { @is_untried_neighbors_time(time) })
   }
 
   claim if result is :unreachable {
@@ -160,7 +156,7 @@ pub fn Household.status(self, protocol: Protocol) -> Status {
 
   // Nobody is written off while we've been told when to come, and could, and haven't.
   claim if result is :unreachable {
-    every time in protocol.working_times { not @is_owed_a_try_at(time) }
+    every time in protocol.working_times { not @is_untried_neighbors_time(time) }
   }
 
   // It's deferred exactly when the date that governs is beyond the limit.
@@ -208,7 +204,7 @@ pub fn Household.status_with_no_limit(self, protocol: Protocol) -> Status {
   if @open_visit is some(visit) { return :assigned(visit) }
   if @governing_trip() is some(back) { return :travelling(back) }
   if @appointment() is some(slot) { return :booked(slot) }
-  is_tried_enough = @shortfall(protocol).is_none() and @untried_return(protocol) is none
+  is_tried_enough = @shortfall(protocol).is_zero() and @untried_neighbors_time(protocol) is none
   if is_tried_enough { :unreachable } else { :waiting }
 }
 
@@ -262,10 +258,10 @@ pub fn Household.whereabouts(self) -> Whereabouts {
 
 // Returns when the household was last said to be coming home. A time of day that had already passed
 // means the next day.
-pub fn Household.expected_back(self) -> Slot? {
-  claim if not @reports.any(gives_a_time) { result is none }
+pub fn Household.slot_of_neighbors_time(self) -> Slot? {
+  claim if not @reports.any(gives_neighbors_time) { result is none }
   claim every at, told in @reports {
-    if told.outcome is :away(absence) and @is_latest(at, gives_a_time) {
+    if told.outcome is :away(absence) and @is_latest(at, gives_neighbors_time) {
       match result {
         some(back) => back.time == absence.back and 0 <= back.number() - told.slot.number() < 4
         // The calendar has no next day.
@@ -274,26 +270,26 @@ pub fn Household.expected_back(self) -> Slot? {
     }
   }
 
-  (asked, time) = try @neighbors_word()
+  (asked, time) = try @last_neighbors_time()
   date = if Int(time) < Int(asked.time) { try asked.date.plus_days(1) } else { asked.date }
   Slot { date, time }
 }
 
 // Returns the time of day that neighbors gave last, if the team works then and no miss that counts
 // was then.
-pub fn Household.untried_return(self, protocol: Protocol) -> TimeOfDay? {
+pub fn Household.untried_neighbors_time(self, protocol: Protocol) -> TimeOfDay? {
   claim every time: TimeOfDay {
-    (result == time) == (protocol.working_times.has(time) and @is_owed_a_try_at(time))
+    (result == time) == (protocol.working_times.has(time) and @is_untried_neighbors_time(time))
   }
 
-  (_, time) = try @neighbors_word()
+  (_, time) = try @last_neighbors_time()
   is_tried = @misses().any(miss => miss.time == time)
   if protocol.working_times.has(time) and not is_tried { time } else { none }
 }
 
-// Returns the slot in which neighbors last gave a time of return, and that time.
-fn Household.neighbors_word(self) -> (Slot, TimeOfDay)? {
-  told = try @latest(tells_return)
+// Returns the slot in which neighbors last gave a time, and that time.
+fn Household.last_neighbors_time(self) -> (Slot, TimeOfDay)? {
+  told = try @latest(has_neighbors_time)
   :away(Absence { back: some(time), .. }) =
     told.outcome else panic("only absences with a time were searched")
   (told.slot, time)
@@ -403,7 +399,7 @@ fn is_answer(report: Report) -> Bool { is_booking(report) or is_barrier(report) 
 
 fn is_trip(report: Report) -> Bool { report.outcome is :travelling(_) }
 
-fn tells_return(report: Report) -> Bool {
+fn has_neighbors_time(report: Report) -> Bool {
   report.outcome is :away(absence) and absence.back is not none
 }
 
@@ -496,13 +492,13 @@ pub spec fn Household.is_owed_a_speaker(self) -> Bool {
 }
 
 // Neighbors gave this time of day last, and no miss that counts was then.
-pub spec fn Household.is_owed_a_try_at(self, time: TimeOfDay) -> Bool {
+pub spec fn Household.is_untried_neighbors_time(self, time: TimeOfDay) -> Bool {
   not @was_away_at(time) and any at, told in @reports {
-    told.outcome is :away(absence) and absence.back == time and @is_latest(at, gives_a_time)
+    told.outcome is :away(absence) and absence.back == time and @is_latest(at, gives_neighbors_time)
   }
 }
 
-spec fn gives_a_time(report: Report) -> Bool {
+spec fn gives_neighbors_time(report: Report) -> Bool {
   report.outcome is :away(Absence { back: some(_), .. })
 }
 

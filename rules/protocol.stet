@@ -17,7 +17,8 @@ pub data Protocol {
   days: AtLeastOne = 2,
   // The times of day at which the team makes visits.
   working_times: List<TimeOfDay> = [:morning, :midday, :afternoon, :evening],
-  // How many days ahead an appointment may be, since the team has to stay for it.
+  // How many days after a visit an appointment made then may be. Whether the team stays for it
+  // depends on `waiting_days`.
   appointment_days: Size = 7,
   // How many days after its first visit the team will wait for a household, or none for no limit.
   waiting_days: Size? = 7,
@@ -54,7 +55,7 @@ pub Protocol is StandIn {
 // What is still to be tried before a household may be closed as unreachable.
 pub data Shortfall { attempts: Int, times_of_day: Int, days: Int }
 
-pub fn Shortfall.is_none(self) -> Bool { @attempts == 0 and @times_of_day == 0 and @days == 0 }
+pub fn Shortfall.is_zero(self) -> Bool { @attempts == 0 and @times_of_day == 0 and @days == 0 }
 
 // `misses` are the slots in which the household was away, in any order and with any repeats.
 pub fn Protocol.shortfall(self, misses: [Slot]) -> Shortfall {

@@ -1,6 +1,6 @@
 import /tests/helpers { on_day }
 
-fn is_enough(misses: [Slot]) -> Bool { Protocol {}.shortfall(misses).is_none() }
+fn is_enough(misses: [Slot]) -> Bool { Protocol {}.shortfall(misses).is_zero() }
 
 test "with no attempts, all of the protocol is left" {
   expect Protocol {}.shortfall([]) == Shortfall { attempts: 4, times_of_day: 3, days: 2 }

@@ -16,7 +16,7 @@ pub type Whereabouts = fields | market | unknown
 // What a child or a neighbor said about a household that was away.
 pub data Absence {
   whereabouts: Whereabouts = :unknown,
-  // When they're expected home.
+  // The neighbors' time, which is when they're expected home.
   back: TimeOfDay? = none,
 }
 

@@ -30,7 +30,7 @@ pub fn Rhythm.learn_from(edit self, household: Household) {
     match report.outcome {
       :away(absence) => {
         @note(whereabouts, report.slot.time, is_home: false)
-        if absence.back is some(back) { @note_return(whereabouts, report.slot.time, back) }
+        if absence.back is some(back) { @note_neighbors_time(whereabouts, report.slot.time, back) }
       }
       :interviewed | :declined | :appointment(_) | :needs_language(_) =>
         @note(whereabouts, report.slot.time, is_home: true)
@@ -63,9 +63,14 @@ fn place_as_of(slot: Slot, named: [PlaceNamed]) -> Whereabouts {
   named[named.partition_point(one => one.slot.number() <= until) - 1].place
 }
 
-// A neighbor's word counts as a visit at each time of day until the household is back, which may be
-// tomorrow.
-fn Rhythm.note_return(edit self, whereabouts: Whereabouts, asked: TimeOfDay, back: TimeOfDay) {
+// The neighbors' time counts as a visit at each time of day until the household is back, which may
+// be tomorrow.
+fn Rhythm.note_neighbors_time(
+  edit self,
+  whereabouts: Whereabouts,
+  asked: TimeOfDay,
+  back: TimeOfDay,
+) {
   for time in TimeOfDay.all {
     if 0 < asked.slots_until(time) < asked.slots_until(back) {
       @note(whereabouts, time, is_home: false)
@@ -91,6 +96,11 @@ pub fn Rhythm.chance(self, whereabouts: Whereabouts, time: TimeOfDay) -> F64 {
 // village's habits, and each of its attempts at that time counts against it.
 pub fn Rhythm.promise(self, household: Household, time: TimeOfDay) -> F64 {
   usual = @chance(household.whereabouts(), time)
-  expected = if household.expected_back()?.time == time { (usual + 1.0) / 2.0 } else { usual }
+  expected = if household.slot_of_neighbors_time()?.time == time {
+    (usual + 1.0) / 2.0
+  } else {
+    usual
+  }
+
   expected / F64(1 + household.misses().count(miss => miss.time == time))
 }

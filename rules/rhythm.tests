@@ -42,14 +42,14 @@ test "ineligible and unable say nothing about who was home" {
     == [(0, 1), (0, 0), (0, 0), (0, 0)]
 }
 
-test "a neighbor's word counts once for each time of day until the household is back" {
+test "the neighbors' time counts once for each time of day until the household is back" {
   expect learned(:market, [missed_at(:market, 1, :morning, :evening)])
     == [(0, 1), (0, 1), (0, 1), (1, 0)]
 }
 
 test "a household is learned to be away in just the slots in which its revisit is held back" {
   told = missed_at(:market, 1, each(TimeOfDay.all), each(TimeOfDay.all))
-  back = household_with([told]).expected_back() else panic("the neighbors gave a time")
+  back = household_with([told]).slot_of_neighbors_time() else panic("the neighbors gave a time")
   slots = [1, 2].flat_map(day => TimeOfDay.all.map(time => on_day(day, time)))
   gone =
     slots.filter(slot => slot == told.slot or (told.slot.is_before(slot) and slot.is_before(back)))
@@ -105,12 +105,12 @@ test "the first guess weighs as much as two visits" {
   expect rhythm.chance(:fields, :afternoon) == 0.25
 }
 
-test "a neighbor's word raises a time's promise, and a household's own miss lowers it" {
+test "the neighbors' time raises a time's promise, and a household's own miss lowers it" {
   household = household_with([missed_at(:fields, 1, :morning, :afternoon)])
   expect TimeOfDay.all.map(time => Rhythm().promise(household, time)) == [0.2, 0.45, 0.75, 0.6]
 }
 
-test "a miss from before a household answered still teaches, and its neighbor's word still holds" {
+test "a miss from before a household answered still teaches, and its neighbors' time still holds" {
   answer = each(Outcome.appointment(on_day(3, :morning)), :needs_language("teo"))
   reports = [missed_at(:fields, 1, :morning, :afternoon), visited(1, on_day(2, :evening), answer)]
   expect learned(:fields, reports) == [(0, 1), (0, 1), (1, 0), (1, 0)]

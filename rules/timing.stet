@@ -51,11 +51,13 @@ pub fn purpose_of_visit(
   if household.awaits_speaker() { return :language_callback }
 
   // The time that neighbors gave has come by any later slot at that time of day.
-  prove if household.is_owed_a_try_at(slot.time) and household.expected_back() is some(back) {
+  prove if household.is_untried_neighbors_time(slot.time)
+      and household.slot_of_neighbors_time() is some(back) {
     back.time == slot.time and back.number() < last_visit.number() + 4
   }
 
-  prove if household.is_owed_a_try_at(slot.time) and household.expected_back() is some(back) {
+  prove if household.is_untried_neighbors_time(slot.time)
+      and household.slot_of_neighbors_time() is some(back) {
     not slot.is_before(back)
   }
 
@@ -72,15 +74,15 @@ fn is_time_to_revisit(
   claim if household.was_tried_as_required(protocol) {
     result
       == (protocol.working_times.has(slot.time)
-        and household.is_owed_a_try_at(slot.time)
-        and if household.expected_back() is some(back) { not slot.is_before(back) })
+        and household.is_untried_neighbors_time(slot.time)
+        and if household.slot_of_neighbors_time() is some(back) { not slot.is_before(back) })
   }
 
-  if household.expected_back() is some(back) and slot.is_before(back) { return false }
+  if household.slot_of_neighbors_time() is some(back) and slot.is_before(back) { return false }
 
   // After its required attempts, a household is open only for the time that neighbors gave.
-  if household.shortfall(protocol).is_none() {
-    return household.untried_return(protocol) == slot.time
+  if household.shortfall(protocol).is_zero() {
+    return household.untried_neighbors_time(protocol) == slot.time
   }
 
   misses = household.misses()
@@ -89,8 +91,8 @@ fn is_time_to_revisit(
   // The last required attempt waits for its best time, however long that takes. An untried time
   // that neighbors gave is best, or only those who keep the usual hours would be found.
   score = timeliness(household, slot, protocol, rhythm)
-  if protocol.shortfall(misses + [slot]).is_none() {
-    return if household.untried_return(protocol) is some(time) {
+  if protocol.shortfall(misses + [slot]).is_zero() {
+    return if household.untried_neighbors_time(protocol) is some(time) {
       slot.time == time
     } else {
       score >= 1.0
@@ -153,7 +155,8 @@ pub spec fn is_owed_this_slot(household: Household, slot: Slot, protocol: Protoc
     :waiting => protocol.working_times.has(slot.time)
       and (household.reports.is_empty()
         or household.is_owed_a_speaker()
-        or (household.was_tried_as_required(protocol) and household.is_owed_a_try_at(slot.time)))
+        or (household.was_tried_as_required(protocol)
+          and household.is_untried_neighbors_time(slot.time)))
       and every report in household.reports { report.slot.is_before(slot) }
     else => false
   }
@@ -174,8 +177,10 @@ pub spec fn is_true_purpose(
     :revisit => household.appointment() is none
       and not household.reports.is_empty()
       and not household.is_owed_a_speaker()
-      and if household.expected_back() is some(back) { not slot.is_before(back) }
-      and if household.was_tried_as_required(protocol) { household.is_owed_a_try_at(slot.time) }
+      and if household.slot_of_neighbors_time() is some(back) { not slot.is_before(back) }
+      and if household.was_tried_as_required(protocol) {
+        household.is_untried_neighbors_time(slot.time)
+      }
     :first_visit => household.reports.is_empty()
   }
 }

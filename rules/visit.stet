@@ -20,9 +20,11 @@ pub data Visit {
   interviewer: InterviewerId,
   slot: Slot,
   purpose: Purpose,
-  // How many visits to the household had been handed back when this one was given out, plus any of
-  // its reports that were withdrawn between visits. Nothing else tells it from an earlier visit
-  // that had the same interviewer and slot.
+  // Tells this visit from an earlier one with the same interviewer and slot, so that a late
+  // hand-back of that one can't end it. Each household keeps this number, and raises it whenever a
+  // slot may be given out a second time: at a hand-back, and, despite the name, at a withdrawal
+  // between visits. A withdrawal during a visit needn't raise it, since that visit is in a later
+  // slot than any other with its number, and it takes a hand-back or a withdrawal to undo it.
   earlier_hand_backs: Size = 0,
 }
 

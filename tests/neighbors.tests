@@ -69,7 +69,7 @@ test "a household isn't closed until it has been tried at the time that its neig
   expect TimeOfDay.all.filter(time => households_due(village, on_day(3, time)) == [1]) == [:midday]
 }
 
-test "the last attempt doesn't wait for a neighbor's time that the team doesn't work, or has tried" {
+test "the last attempt doesn't wait for a neighbors' time that the team doesn't work, or has tried" {
   times: List<TimeOfDay> = [:morning, :midday, :afternoon]
   var village = village_of_size(1, Protocol { attempts: 3, times_of_day: 2, working_times: times })
   _ = report_on(edit village, 1, start, out_at(:fields, each(:evening, :midday)))
