@@ -1,5 +1,7 @@
 // One sampled household. Its status is worked out from its reports, by the slots that they name, so
 // phones may send them late, twice or out of order.
+part household/appointments, household/languages, household/neighbors, household/trips
+
 import json { Json }
 import time { Date, days_between }
 import ./protocol { Protocol, Shortfall }
@@ -233,68 +235,6 @@ pub fn Household.has_declined_apart_from(self, report: Report) -> Bool {
 
 pub fn Household.last_visit(self) -> Slot? { @latest(_ => true)?.slot }
 
-// What an interviewer heard at the door replaces what the sample listed.
-pub fn Household.languages(self) -> List<Language> {
-  claim if not @reports.any(is_barrier) { result == @listed_languages }
-  claim if @reports.any(is_barrier) {
-    result is [language] and any report in @reports { report.outcome == :needs_language(language) }
-  }
-
-  claim every at, report in @reports {
-    if report.outcome is :needs_language(language) and @is_latest(at, is_barrier) {
-      result == [language]
-    }
-  }
-
-  barrier = @latest(is_barrier) else return @listed_languages
-  :needs_language(language) = barrier.outcome else panic("only language barriers were searched")
-  [language]
-}
-
-// Returns the place that was named last, by which the household's own revisits are timed.
-pub fn Household.whereabouts(self) -> Whereabouts {
-  @latest(report => report.outcome.place() is not none)?.outcome.place() else :unknown
-}
-
-// Returns when the household was last said to be coming home. A time of day that had already passed
-// means the next day.
-pub fn Household.slot_of_neighbors_time(self) -> Slot? {
-  claim if not @reports.any(gives_neighbors_time) { result is none }
-  claim every at, told in @reports {
-    if told.outcome is :away(absence) and @is_latest(at, gives_neighbors_time) {
-      match result {
-        some(back) => back.time == absence.back and 0 <= back.number() - told.slot.number() < 4
-        // The calendar has no next day.
-        none => told.slot.date.plus_days(1) is none
-      }
-    }
-  }
-
-  (asked, time) = try @last_neighbors_time()
-  date = if Int(time) < Int(asked.time) { try asked.date.plus_days(1) } else { asked.date }
-  Slot { date, time }
-}
-
-// Returns the time of day that neighbors gave last, if the team works then and no miss that counts
-// was then.
-pub fn Household.untried_neighbors_time(self, protocol: Protocol) -> TimeOfDay? {
-  claim every time: TimeOfDay {
-    (result == time) == (protocol.working_times.has(time) and @is_untried_neighbors_time(time))
-  }
-
-  (_, time) = try @last_neighbors_time()
-  is_tried = @misses().any(miss => miss.time == time)
-  if protocol.working_times.has(time) and not is_tried { time } else { none }
-}
-
-// Returns the slot in which neighbors last gave a time, and that time.
-fn Household.last_neighbors_time(self) -> (Slot, TimeOfDay)? {
-  told = try @latest(has_neighbors_time)
-  :away(Absence { back: some(time), .. }) =
-    told.outcome else panic("only absences with a time were searched")
-  (told.slot, time)
-}
-
 // Returns the slots in which the household was found away since it last made an appointment or
 // needed another language, and since it was due back from its trip. Only these count as attempts.
 pub fn Household.misses(self) -> List<Slot> {
@@ -309,70 +249,6 @@ pub fn Household.misses(self) -> List<Slot> {
         and not (back is some(date) and report.slot.date < date)
     )
     .map(report => report.slot)
-}
-
-// Returns the latest appointment that the household made, unless it has been visited in that slot
-// or since. So an appointment that the team missed still stands.
-pub fn Household.appointment(self) -> Slot? {
-  claim if not @reports.any(is_booking) { result is none }
-  claim every at, booking in @reports {
-    if booking.outcome is :appointment(agreed) and @is_latest(at, is_booking) {
-      result
-        == if any report in @reports { not report.slot.is_before(agreed) } { none } else { agreed }
-    }
-  }
-
-  booking = try @latest(is_booking)
-  :appointment(slot) = booking.outcome else panic("only appointments were searched")
-  if @reports.all(report => report.slot.is_before(slot)) { slot } else { none }
-}
-
-// Returns when the household is due back from its latest trip, even if that's over, unless it was
-// cancelled.
-fn Household.return_date(self) -> Date? {
-  claim if not @reports.any(report => report.outcome is :travelling(_)) { result is none }
-  claim every at, trip in @reports {
-    if trip.outcome is :travelling(back)
-        and @is_latest(at, report => report.outcome is :travelling(_)) {
-      result
-        == if @has_answered_after(trip.slot) or @has_booked_in(trip.slot) { none } else { back }
-    }
-  }
-
-  trip = try @latest(is_trip)
-  :travelling(back) = trip.outcome else panic("only trips were searched")
-  if @reports.any(report => cancels_trip(report, trip.slot)) { none } else { back }
-}
-
-// An appointment or a language barrier shows that somebody was home. But a barrier in the slot in
-// which we heard of the trip may only mean that it took a translator to hear of it.
-fn cancels_trip(report: Report, heard: Slot) -> Bool {
-  (is_booking(report) and not report.slot.is_before(heard))
-    or (is_barrier(report) and heard.is_before(report.slot))
-}
-
-// Returns the trip's return date, unless the household has been visited on that date or since, or
-// has an appointment for then or later.
-pub fn Household.governing_trip(self) -> Date? {
-  claim result is none or result == @standing_trip()
-  claim if @standing_trip() is some(back) {
-    (result is none)
-      == (@appointment() is some(agreed) and back.day_number() <= agreed.date.day_number())
-  }
-
-  back = try @return_date()
-  if @reports.any(report => report.slot.date >= back) { return none }
-  if @appointment() is some(agreed) and agreed.date >= back { none } else { back }
-}
-
-// Says whether somebody was home who needed another language, and nobody has been back since.
-pub fn Household.awaits_speaker(self) -> Bool {
-  @reports.any(
-    barrier => barrier.outcome is :needs_language(_)
-      and not @reports.any(
-        later => later.outcome is :away(_) and barrier.slot.is_before(later.slot)
-      )
-  )
 }
 
 // Returns the wanted report from the latest slot. Within a slot, that's the last one recorded.
@@ -391,17 +267,7 @@ fn Household.latest(self, is_wanted: fn(Report) -> Bool) -> Report? {
 
 fn is_miss(report: Report) -> Bool { report.outcome is :away(_) }
 
-fn is_barrier(report: Report) -> Bool { report.outcome is :needs_language(_) }
-
-fn is_booking(report: Report) -> Bool { report.outcome is :appointment(_) }
-
 fn is_answer(report: Report) -> Bool { is_booking(report) or is_barrier(report) }
-
-fn is_trip(report: Report) -> Bool { report.outcome is :travelling(_) }
-
-fn has_neighbors_time(report: Report) -> Bool {
-  report.outcome is :away(absence) and absence.back is not none
-}
 
 // No other wanted report is from a later slot, or from the same slot and recorded later.
 spec fn Household.is_latest(self, at: Int, is_wanted: fn(Report) -> Bool) -> Bool {
@@ -444,18 +310,6 @@ pub spec fn Household.may_be_visited(self, slot: Slot) -> Bool {
     and if @standing_trip() is some(back) { back.day_number() <= slot.date.day_number() }
 }
 
-// The return date of its trip, unless that's cancelled, or it has been visited on that date or
-// since.
-pub spec fn Household.standing_trip(self) -> Date? {
-  opaque
-  back = @return_date() else return none
-  if every report in @reports { report.slot.date.day_number() < back.day_number() } {
-    back
-  } else {
-    none
-  }
-}
-
 // The date of the trip or the appointment that governs.
 spec fn Household.awaited_date(self) -> Date? { @governing_trip() else @appointment()?.date }
 
@@ -466,40 +320,10 @@ spec fn Household.is_beyond_limit(self, date: Date, protocol: Protocol) -> Bool 
     and date.day_number() > earliest + limit
 }
 
-spec fn Household.has_answered_after(self, slot: Slot) -> Bool {
-  any answer in @reports {
-    answer.outcome is :appointment(_) | :needs_language(_) and slot.number() < answer.slot.number()
-  }
-}
-
-spec fn Household.has_booked_in(self, slot: Slot) -> Bool {
-  any booking in @reports { booking.outcome is :appointment(_) and booking.slot == slot }
-}
-
 pub spec fn Household.was_tried_as_required(self, protocol: Protocol) -> Bool {
   @slots_away() >= protocol.attempts
     and @times_away() >= protocol.times_of_day
     and @days_away() >= protocol.days
-}
-
-// The household hasn't been found away since some visit at which it needed another language.
-pub spec fn Household.is_owed_a_speaker(self) -> Bool {
-  any barrier in @reports {
-    barrier.outcome is :needs_language(_) and every report in @reports {
-      report.outcome is not :away(_) or report.slot.number() <= barrier.slot.number()
-    }
-  }
-}
-
-// Neighbors gave this time of day last, and no miss that counts was then.
-pub spec fn Household.is_untried_neighbors_time(self, time: TimeOfDay) -> Bool {
-  not @was_away_at(time) and any at, told in @reports {
-    told.outcome is :away(absence) and absence.back == time and @is_latest(at, gives_neighbors_time)
-  }
-}
-
-spec fn gives_neighbors_time(report: Report) -> Bool {
-  report.outcome is :away(Absence { back: some(_), .. })
 }
 
 // The report is a miss, in a later slot than every appointment was made or language was needed,
