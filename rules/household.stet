@@ -1,5 +1,8 @@
 // One sampled household. Its status is worked out from its reports, by the slots that they name, so
 // phones may send them late, twice or out of order.
+//
+// A `spec fn` here says a rule a second time, in other words, so that a claim can check the code
+// against it. Never merge the two or let one call the other, since one slip would then change both.
 part household/appointments, household/attempts, household/languages, household/neighbors
 part household/open_visits, household/status, household/trips
 
@@ -73,7 +76,8 @@ fn Household.latest(self, is_wanted: fn(Report) -> Bool) -> Report? {
   @reports.filter(is_wanted).reversed().max_by(report => report.slot.number())
 }
 
-// No other wanted report is from a later slot, or from the same slot and recorded later.
+// Checks `latest`. No other wanted report is from a later slot, or from the same slot and recorded
+// later.
 spec fn Household.is_latest(self, at: Int, is_wanted: fn(Report) -> Bool) -> Bool {
   0 <= at < @reports.size and is_wanted(@reports[at]) and every other, report in @reports {
     if is_wanted(report) {

@@ -4,6 +4,7 @@ part of household
 // Returns the slots in which the household was found away since it last made an appointment or
 // needed another language, and since it was due back from its trip. Only these count as attempts.
 pub fn Household.misses(self) -> List<Slot> {
+  claim result == @reports.filter(report => @counts(report)).map(report => report.slot)
   claim every time: TimeOfDay { result.any(miss => miss.time == time) == @was_away_at(time) }
 
   answered = @latest(is_answer)?.slot
@@ -21,8 +22,8 @@ fn is_miss(report: Report) -> Bool { report.outcome is :away(_) }
 
 fn is_answer(report: Report) -> Bool { is_booking(report) or is_barrier(report) }
 
-// The report is a miss, in a later slot than every appointment was made or language was needed,
-// and not before the return date of a trip that wasn't cancelled.
+// Checks `misses`, so keep them apart. The report is a miss, in a later slot than every appointment
+// was made or language was needed, and not before the return date of a trip that wasn't cancelled.
 spec fn Household.counts(self, report: Report) -> Bool {
   report.outcome is :away(_)
     and (if @return_date() is some(back) { back.day_number() <= report.slot.date.day_number() })
@@ -54,8 +55,6 @@ pub fn Household.shortfall(self, protocol: Protocol) -> Shortfall {
   claim result.times_of_day == max(protocol.times_of_day - @times_away(), 0)
   claim result.days == max(protocol.days - @days_away(), 0)
 
-  spec away = @reports.filter(report => @counts(report))
-  prove @misses() == away.map(report => report.slot)
   protocol.shortfall(@misses())
 }
 

@@ -21,6 +21,8 @@ pub fn Household.languages(self) -> List<Language> {
 
 // Says whether somebody was home who needed another language, and nobody has been back since.
 pub fn Household.awaits_speaker(self) -> Bool {
+  claim result == @is_owed_a_speaker()
+
   @reports.any(
     barrier => barrier.outcome is :needs_language(_)
       and not @reports.any(
@@ -29,7 +31,8 @@ pub fn Household.awaits_speaker(self) -> Bool {
   )
 }
 
-// The household hasn't been found away since some visit at which it needed another language.
+// Checks `awaits_speaker`, so keep them apart. The household hasn't been found away since some
+// visit at which it needed another language.
 pub spec fn Household.is_owed_a_speaker(self) -> Bool {
   any barrier in @reports {
     barrier.outcome is :needs_language(_) and every report in @reports {

@@ -38,7 +38,8 @@ pub fn Household.untried_neighbors_time(self, protocol: Protocol) -> TimeOfDay? 
   if protocol.working_times.has(time) and not is_tried { time } else { none }
 }
 
-// Neighbors gave this time of day last, and no miss that counts was then.
+// Checks `untried_neighbors_time`, so keep them apart. Neighbors gave this time of day last, and no
+// miss that counts was then.
 pub spec fn Household.is_untried_neighbors_time(self, time: TimeOfDay) -> Bool {
   not @was_away_at(time) and any at, told in @reports {
     told.outcome is :away(absence) and absence.back == time and @is_latest(at, gives_neighbors_time)
@@ -54,9 +55,12 @@ fn Household.last_neighbors_time(self) -> (Slot, TimeOfDay)? {
 }
 
 fn has_neighbors_time(report: Report) -> Bool {
+  claim result == gives_neighbors_time(report)
+
   report.outcome is :away(absence) and absence.back is not none
 }
 
+// Checks `has_neighbors_time`, so keep them apart.
 spec fn gives_neighbors_time(report: Report) -> Bool {
   report.outcome is :away(Absence { back: some(_), .. })
 }

@@ -20,11 +20,14 @@ pub spec fn Household.may_be_visited(self, slot: Slot) -> Bool {
 // Says whether a report leaves no need to hear about the visit. One from an earlier slot or from
 // another interviewer usually doesn't, since the household may have declined on this visit.
 fn settles(report: Report, visit: Visit) -> Bool {
+  claim result == accounts_for(report, visit)
+
   report.outcome.ends_the_work()
     or (report.interviewer == visit.interviewer and not report.slot.is_before(visit.slot))
 }
 
-// The report is its interviewer's own, from the visit's slot or a later one, or it ends the work.
+// Checks `settles`, so keep them apart. The report is its interviewer's own, from the visit's slot
+// or a later one, or it ends the work.
 pub spec fn accounts_for(report: Report, visit: Visit) -> Bool {
   match report.outcome {
     :interviewed | :declined | :ineligible | :unable => true

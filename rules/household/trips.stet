@@ -53,8 +53,8 @@ pub fn Household.governing_trip(self) -> Date? {
   if @appointment() is some(agreed) and agreed.date >= back { none } else { back }
 }
 
-// The return date of its trip, unless that's cancelled, or it has been visited on that date or
-// since.
+// Checks `governing_trip`, so keep them apart. It's the return date of the trip, unless that's
+// cancelled, or it has been visited on that date or since.
 pub spec fn Household.standing_trip(self) -> Date? {
   opaque
   back = @return_date() else return none
