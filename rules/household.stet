@@ -4,7 +4,7 @@
 // A `spec fn` here says a rule a second time, in other words, so that a claim can check the code
 // against it. Never merge the two or let one call the other, since one slip would then change both.
 part household/appointments, household/attempts, household/languages, household/neighbors
-part household/open_visits, household/status, household/trips
+part household/open_visits, household/status, household/trips, household/unreachable
 
 import json { Json }
 import time { Date, days_between }

@@ -27,69 +27,14 @@ pub table Status.is_open(self) -> Bool {
   :interviewed or :declined or :ineligible or :unable or :unreachable => false
 }
 
-// Returns the status that it has once its batch is released.
+// Returns the status that it has once its batch is released. That's `status_with_no_limit`, unless
+// it's deferred.
 pub fn Household.status(self, protocol: Protocol) -> Status {
-  // A refusal outranks every other report, whether that came before it or after.
-  claim (result is :declined) == any report in @reports { report.outcome is :declined }
-  claim (result is :interviewed)
-    == (result is not :declined and any report in @reports { report.outcome is :interviewed })
-
-  claim (result is :ineligible)
-    == (result is not :declined | :interviewed
-      and any report in @reports { report.outcome is :ineligible })
-
-  claim (result is :unable)
-    == (result is not :declined | :interviewed | :ineligible
-      and any report in @reports { report.outcome is :unable })
-
-  claim result is not :in_reserve
-  claim if @open_visit is some(visit) { result == :assigned(visit) }
-  claim if result is :assigned(visit) { @open_visit == visit }
-  claim if result is :booked(agreed) { @appointment() == agreed and @governing_trip() is none }
-  claim if result is :travelling(back) { @governing_trip() == back }
-  claim if result is :waiting | :unreachable { @standing_trip() is none }
-  claim if result is :waiting {
-    @appointment() is none
-      and (@is_owed_a_speaker()
-        or not @was_tried_as_required(protocol)
-        or any time in protocol.working_times { @is_untried_neighbors_time(time) })
-  }
-
-  claim if result is :unreachable {
-    @was_tried_as_required(protocol) and not @is_owed_a_speaker()
-  }
-
-  // Nobody is written off because the team always came at the same time, or stood them up.
-  claim if result is :unreachable { @was_away_at_two_times() and @appointment() is none }
-
-  // Nor is anybody who answered the door written off for one unlucky visit afterward.
-  claim if result is :unreachable {
-    every answer in @reports {
-      if answer.outcome is :appointment(_) | :needs_language(_) {
-        @was_away_at_two_times_after(answer.slot)
-      }
-    }
-  }
-
-  // Nor is anybody written off for the days that they were known to be on a trip.
-  claim if result is :unreachable and @return_date() is some(back) {
-    @was_away_at_two_times_from(back)
-  }
-
-  // If a trip is the last that we heard, it's waited for, whatever else was reported in its slot.
-  claim if result is :waiting | :unreachable {
-    every at, trip in @reports {
-      if trip.outcome is :travelling(back)
-          and @is_latest(at, report => report.outcome is :travelling(_))
-          and trip.slot.date < back {
-        @has_booked_in(trip.slot) or any later in @reports { trip.slot.is_before(later.slot) }
-      }
-    }
-  }
-
-  // Nobody is written off while we've been told when to come, and could, and haven't.
-  claim if result is :unreachable {
-    every time in protocol.working_times { not @is_untried_neighbors_time(time) }
+  // The limit changes no other status.
+  claim if result is :deferred(_) {
+    @status_with_no_limit(protocol) is :booked(_) | :travelling(_)
+  } else {
+    @status_with_no_limit(protocol) == result
   }
 
   // It's deferred exactly when the date that governs is beyond the limit.
@@ -99,13 +44,6 @@ pub fn Household.status(self, protocol: Protocol) -> Status {
 
   claim if result is :booked(_) | :travelling(_) {
     @awaited_date() is some(date) and not @is_beyond_limit(date, protocol)
-  }
-
-  // The limit changes no other status.
-  claim if result is :deferred(_) {
-    @status_with_no_limit(protocol) is :booked(_) | :travelling(_)
-  } else {
-    @status_with_no_limit(protocol) == result
   }
 
   // Nobody is given up on for a date that wasn't reported, however hard they are to find.
@@ -139,7 +77,43 @@ spec fn Household.is_beyond_limit(self, date: Date, protocol: Protocol) -> Bool 
 }
 
 // Visits are planned by this, so a team that's there anyway still goes to a deferred household.
+// What's claimed of `:unreachable` is in unreachable.stet.
 pub fn Household.status_with_no_limit(self, protocol: Protocol) -> Status {
+  claim result is not :in_reserve
+
+  // The work has ended. A refusal outranks every other report, whether that came before or after.
+  claim (result is :declined) == any report in @reports { report.outcome is :declined }
+  claim (result is :interviewed)
+    == (result is not :declined and any report in @reports { report.outcome is :interviewed })
+
+  claim (result is :ineligible)
+    == (result is not :declined | :interviewed
+      and any report in @reports { report.outcome is :ineligible })
+
+  claim (result is :unable)
+    == (result is not :declined | :interviewed | :ineligible
+      and any report in @reports { report.outcome is :unable })
+
+  // Somebody is out on a visit to it.
+  claim if @open_visit is some(visit) { result == :assigned(visit) }
+  claim if result is :assigned(visit) { @open_visit == visit }
+
+  // It has a trip or an appointment.
+  claim if result is :travelling(back) { @governing_trip() == back }
+  claim if result is :booked(agreed) { @appointment() == agreed and @governing_trip() is none }
+
+  // It has neither, and we still owe it a visit.
+  claim if result is :waiting {
+    @standing_trip() is none and not @was_last_said_to_be_travelling()
+  }
+
+  claim if result is :waiting {
+    @appointment() is none
+      and (@is_owed_a_speaker()
+        or not @was_tried_as_required(protocol)
+        or any time in protocol.working_times { @is_untried_neighbors_time(time) })
+  }
+
   if @has_declined() { return :declined }
   if @reports.any(report => report.outcome is :interviewed) { return :interviewed }
   if @reports.any(report => report.outcome is :ineligible) { return :ineligible }
@@ -147,40 +121,5 @@ pub fn Household.status_with_no_limit(self, protocol: Protocol) -> Status {
   if @open_visit is some(visit) { return :assigned(visit) }
   if @governing_trip() is some(back) { return :travelling(back) }
   if @appointment() is some(slot) { return :booked(slot) }
-  is_tried_enough = @shortfall(protocol).is_zero() and @untried_neighbors_time(protocol) is none
-  if is_tried_enough { :unreachable } else { :waiting }
-}
-
-spec fn Household.was_away_at_two_times(self) -> Bool {
-  any first in @reports {
-    any second in @reports {
-      first.outcome is :away(_)
-        and second.outcome is :away(_)
-        and first.slot.time != second.slot.time
-    }
-  }
-}
-
-spec fn Household.was_away_at_two_times_after(self, slot: Slot) -> Bool {
-  any first in @reports {
-    any second in @reports {
-      first.outcome is :away(_)
-        and second.outcome is :away(_)
-        and slot.is_before(first.slot)
-        and slot.is_before(second.slot)
-        and first.slot.time != second.slot.time
-    }
-  }
-}
-
-spec fn Household.was_away_at_two_times_from(self, date: Date) -> Bool {
-  any first in @reports {
-    any second in @reports {
-      first.outcome is :away(_)
-        and second.outcome is :away(_)
-        and date <= first.slot.date
-        and date <= second.slot.date
-        and first.slot.time != second.slot.time
-    }
-  }
+  if @is_tried_enough(protocol) { :unreachable } else { :waiting }
 }

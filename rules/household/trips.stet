@@ -64,3 +64,15 @@ pub spec fn Household.standing_trip(self) -> Date? {
     none
   }
 }
+
+// A trip is the last that we heard: no report is from a later slot, and no appointment from its
+// own. Such a trip is always waited for, whatever else was reported in its slot.
+spec fn Household.was_last_said_to_be_travelling(self) -> Bool {
+  any at, trip in @reports {
+    trip.outcome is :travelling(back)
+      and @is_latest(at, report => report.outcome is :travelling(_))
+      and trip.slot.date < back
+      and not @has_booked_in(trip.slot)
+      and every later in @reports { not trip.slot.is_before(later.slot) }
+  }
+}
