@@ -7,6 +7,7 @@ import ./rules/household { Household, Status, accounts_for }
 import ./rules/progress { Outstanding, Progress, Verdict }
 import ./rules/protocol { Protocol }
 import ./rules/report { HouseholdNumber, Report, Whereabouts }
+import ./rules/report_checks { BadReport, fault_in_dates, is_in_time, is_well_dated }
 import ./rules/sample { DrawnTwice, Sample, is_as_drawn }
 import ./rules/slot { Slot, TimeOfDay }
 import ./rules/team { Interviewer, ListedTwice, check_ids, have_different_ids }
@@ -156,35 +157,6 @@ export fn Village.set_working_times(edit self, times: [TimeOfDay]) fails TooFewT
   @protocol = Protocol { ..@protocol, working_times: times }
 }
 
-// A report that leaves the work open is taken for misdated once it's more days old than this.
-const max_report_age_days = 21
-
-// Why a report wasn't recorded.
-pub type BadReport =
-  | not_in_sample
-  | not_released
-  | visit_in_future
-  | visit_too_old
-  | appointment_not_after_visit
-  // It holds the protocol's `appointment_days`.
-  | appointment_too_far_ahead(Size)
-  | return_not_after_visit
-
-BadReport is Shown {
-  fn text(self) -> Text {
-    match self {
-      :not_in_sample => "that household isn't in this village's sample"
-      :not_released => "that household's reserve batch hasn't been released"
-      :visit_in_future => "the visit is dated in the future"
-      :visit_too_old => "the visit is dated more than {max_report_age_days} days ago"
-      :appointment_not_after_visit => "an appointment has to be in a later slot than the visit"
-      :appointment_too_far_ahead(days) =>
-        "an appointment can be at most {days.with_noun("day", "days")} ahead"
-      :return_not_after_visit => "a trip's return date has to be later than the visit's date"
-    }
-  }
-}
-
 // Records how a visit went, and returns the household's new status. Reports may come late, twice or
 // out of order, and needn't be for a visit that was assigned. One that ends the work at a
 // household, such as a refusal, calls off any visit to it that's open.
@@ -224,44 +196,13 @@ export fn Village.record(edit self, report: Report, now: Slot) -> Status fails B
   @status_of(@households[report.household])
 }
 
-spec fn is_well_dated(report: Report, now: Slot, protocol: Protocol) -> Bool {
-  report.slot.number() <= now.number()
-    and if report.outcome is :appointment(agreed) {
-      report.slot.number() < agreed.number()
-        and agreed.date.day_number() <= report.slot.date.day_number() + protocol.appointment_days
-    }
-    and if report.outcome is :travelling(back) { report.slot.date.day_number() < back.day_number() }
-}
-
-// A report that ends the work may be of any age, and any other at most three weeks old.
-spec fn is_in_time(report: Report, now: Slot) -> Bool {
-  report.outcome is :interviewed | :declined | :ineligible | :unable
-    or now.date.day_number() <= report.slot.date.day_number() + 21
-}
-
 fn Village.fault_in(self, report: Report, now: Slot) -> BadReport? {
   household = @households.get(report.household) else return :not_in_sample
   if report.outcome is :declined { return none }
 
   // Otherwise a team could swap a hard household for a convenient one.
   if not @is_released(household) { return :not_released }
-
-  // A mistyped date would count as an attempt, or keep the team waiting for it.
-  if now.is_before(report.slot) { return :visit_in_future }
-  is_old = now.days_since(report.slot) > max_report_age_days
-  if is_old and not report.outcome.ends_the_work() and not household.reports.has(report) {
-    return :visit_too_old
-  }
-
-  if report.outcome is :travelling(back) and back <= report.slot.date {
-    return :return_not_after_visit
-  }
-
-  :appointment(agreed) = report.outcome else return none
-  if not report.slot.is_before(agreed) { return :appointment_not_after_visit }
-
-  limit = @protocol.appointment_days
-  if agreed.days_since(report.slot) > limit { :appointment_too_far_ahead(limit) } else { none }
+  fault_in_dates(report, now, household, @protocol)
 }
 
 // Why a report wasn't withdrawn.
