@@ -1,5 +1,7 @@
 // Tells a survey team which sampled households to visit and when, and when it can leave a village.
 // It has no clock and no files: the field program passes in the time, and keeps what's saved.
+part village/irregular_saves, village/reserves
+
 import json { Json }
 import ./rules/checksum
 import ./rules/dispatch
@@ -429,42 +431,6 @@ spec fn Village.has_taken_back(self, visit: Visit) -> Bool {
     and visit.earlier_hand_backs < household.hand_backs
 }
 
-// Releases as few batches as it takes to put the target within reach, and returns their households.
-fn Village.release_reserves(edit self) -> List<HouseholdNumber> {
-  claim identical(self, Village { ..old self, released_batches: @released_batches })
-  claim every batch in old @released_batches..@released_batches { @best_yield(batch) < @target }
-  claim @released_batches == @reserve_batches or @best_yield(@released_batches) >= @target
-
-  before = @released_batches
-  var released = before
-  while released < @reserve_batches and @best_yield(released) < @target { released += 1 }
-  @released_batches = released
-  @households.filter_map((number, household) => if before < household.batch <= released {
-    number
-  } else {
-    none
-  })
-}
-
-// Returns how many interviews the batches up to `last_batch` would give if every open household
-// answered.
-fn Village.best_yield(self, last_batch: Int) -> Size {
-  claim result == @households.values().count(
-    household => household.batch <= last_batch
-      and household.status(@protocol) is not :declined
-        | :ineligible
-        | :unable
-        | :unreachable
-        | :deferred(_)
-  )
-
-  @households.count(
-    (_, household) => household.batch <= last_batch and may_yield(household.status(@protocol))
-  )
-}
-
-fn may_yield(status: Status) -> Bool { status.is_open() or status is :interviewed }
-
 // Counts the outcomes so far, and says whether the team can leave.
 export fn Village.progress(self) -> Progress {
   // Reaching the target isn't enough, or the households that are hard to find would be left out.
@@ -572,9 +538,6 @@ Unreadable is Shown {
   fn text(self) -> Text { "the saved village can't be read: {@reason}" }
 }
 
-// Some editors put this at the start of a file.
-const byte_order_mark = "\u{feff}"
-
 // Reads what `save` returned, and refuses a text that has been damaged since.
 export fn Village.load(saved: Str) -> Village fails Unreadable {
   // `save` claims this condition, so what it writes always reads back as the same village.
@@ -589,10 +552,5 @@ export fn Village.load(saved: Str) -> Village fails Unreadable {
     return json.decode_saved<Village>(object) catch error { fail Unreadable { reason: "{error}" } }
   }
 
-  // It's damaged, laid out differently, or from before saves had a checksum. The reader gives a
-  // missing field its default, so the text has to say all that this village would write.
-  village = json.decode<Village>(saved) catch error { fail Unreadable { reason: "{error}" } }
-  text = saved.trim_prefix(byte_order_mark)
-  if json.equals(text, village.save()) or json.equals(text, json.encode(village)) { return village }
-  fail Unreadable { reason: "part of it is missing or has been changed" }
+  read_irregular_save(saved)
 }

@@ -1,5 +1,5 @@
-import ./rules/report { Outcome }
-import ./tests/helpers { drawn, on_day, required_misses, visited }
+import /rules/report { Outcome }
+import /tests/helpers { drawn, on_day, required_misses, visited }
 
 const now = on_day(3, :morning)
 
