@@ -69,12 +69,6 @@ pub type Village {
       before.open_visit is none or @households.get(number)?.open_visit == before.open_visit
     }
   }
-  // A visit that has been taken back stays so.
-  claim every method {
-    every visit: Visit {
-      if (old self).has_taken_back(visit) { @has_taken_back(visit) }
-    }
-  }
   // However a visit ends, it stays ended, and no later one can be taken for it.
   claim every method {
     every number, before in old @households {
@@ -91,6 +85,12 @@ pub type Village {
           @households.get(number) is some(after) and after.has_ended(visit)
         }
       }
+    }
+  }
+  // The number that tells a household's visits apart never goes down.
+  claim every method {
+    every number, before in old @households {
+      @households.get(number) is some(after) and after.hand_backs >= before.hand_backs
     }
   }
 
@@ -413,22 +413,19 @@ export fn Village.hand_back(edit self, visit: Visit) -> Bool {
         == if result and number == visit.household { none } else { before.open_visit }
   }
 
-  // Sending it again never frees a household that somebody has been sent to since.
-  claim if result { @has_taken_back(visit) }
-  claim if (old self).has_taken_back(visit) { not result }
+  // The household's next visit gets a higher number.
+  claim if result {
+    visit.earlier_hand_backs < @households[visit.household].hand_backs
+  }
 
-  // Nor does handing back a visit that ended with a report, even if that has been withdrawn.
+  // Handing back a visit that has ended never frees a household that somebody has been sent to
+  // since, whether it ended with a hand-back or with a report, even one that has been withdrawn.
   claim if (old @households).get(visit.household) is some(before) and before.has_ended(visit) {
     not result
   }
 
   edit household = @households.get(visit.household) else return false
   household.hand_back(visit)
-}
-
-spec fn Village.has_taken_back(self, visit: Visit) -> Bool {
-  @households.get(visit.household) is some(household)
-    and visit.earlier_hand_backs < household.hand_backs
 }
 
 // Counts the outcomes so far, and says whether the team can leave.
