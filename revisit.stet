@@ -10,8 +10,10 @@ import ./rules/progress { Outstanding, Progress, Verdict }
 import ./rules/protocol { Protocol }
 import ./rules/report { HouseholdNumber, Report, Whereabouts }
 import ./rules/report_checks { BadReport, fault_in_dates, is_in_time, is_well_dated }
+import ./rules/rhythm { Rhythm }
 import ./rules/sample { DrawnTwice, Sample, is_as_drawn }
 import ./rules/slot { Slot, TimeOfDay }
+import ./rules/stopping
 import ./rules/team { Interviewer, ListedTwice, check_ids, have_different_ids }
 import ./rules/timing { has_asked_for, is_owed_this_slot }
 import ./rules/visit { Plan, Visit, VisitToStop }
@@ -377,7 +379,7 @@ export fn Village.visits_to_stop(self, team: [Interviewer]) -> List<VisitToStop>
       == @households.values()
         .filter_map(
           household => if household.open_visit is some(visit)
-              and dispatch.is_wrong(visit, household, team) {
+              and stopping.is_wrong(visit, household, team) {
             visit
           } else {
             none
@@ -389,7 +391,7 @@ export fn Village.visits_to_stop(self, team: [Interviewer]) -> List<VisitToStop>
     every one in result {
       any _, household in @households {
         household.open_visit == one.visit
-          and dispatch.is_first_reason(one.reason, one.visit, household, team)
+          and stopping.is_first_reason(one.reason, one.visit, household, team)
       }
     }
   }
@@ -397,7 +399,7 @@ export fn Village.visits_to_stop(self, team: [Interviewer]) -> List<VisitToStop>
   check_ids(team)
   @households.filter_map((_, household) => {
     visit = try household.open_visit
-    VisitToStop { visit, reason: try dispatch.reason_to_stop(visit, household, team) }
+    VisitToStop { visit, reason: try stopping.reason_to_stop(visit, household, team) }
   })
 }
 
@@ -518,7 +520,7 @@ export fn Village.outstanding(self) -> List<Outstanding> {
 // Returns what has been learned so far: the chance, from 0 to 1, that a household which was found
 // away at this place is home at this time of day.
 export fn Village.chance_at_home(self, whereabouts: Whereabouts, time: TimeOfDay) -> F64 {
-  dispatch.rhythm_of(@households).chance(whereabouts, time)
+  Rhythm.of(@households).chance(whereabouts, time)
 }
 
 // Returns the whole village as JSON, with a checksum. Store it after each change, and before

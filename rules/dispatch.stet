@@ -1,14 +1,12 @@
-// Chooses a slot's visits, by who is due one and who can make it, and says which have become wrong.
-import ./household { Household }
+// Chooses a slot's visits, by who is due one and who can make it.
+import ./household { Household, Households }
 import ./protocol { Protocol }
 import ./report { HouseholdNumber }
 import ./rhythm { Rhythm }
 import ./slot { Slot }
 import ./team { Interviewer, pair_up }
 import ./timing
-import ./visit { LeftOver, Obstacle, Purpose, StopReason, Visit }
-
-pub type Households = Map<HouseholdNumber, Household>
+import ./visit { LeftOver, Obstacle, Purpose, Visit }
 
 data Due { household: HouseholdNumber, purpose: Purpose, timeliness: F64 }
 
@@ -104,7 +102,7 @@ fn find_due(
       and (protocol.working_times.has(slot.time) or timing.has_asked_for(household, slot))
   }
 
-  rhythm = rhythm_of(households)
+  rhythm = Rhythm.of(households)
   var due = List<Due>()
   for number, household in households {
     invariant has_no_repeats(due) and every one in due { not _rest.has(one.household) }
@@ -132,12 +130,6 @@ fn by_urgency(take due: List<Due>) -> List<Due> {
 
   // With two stable sorts, the order of purposes doesn't depend on any float.
   due.sorted_by(one => -one.timeliness).sorted_by(one => Int(one.purpose))
-}
-
-pub fn rhythm_of(households: Households) -> Rhythm {
-  var rhythm = Rhythm()
-  for _, household in households { rhythm.learn_from(household) }
-  rhythm
 }
 
 pub fn give_out(edit households: Households, visits: [Visit]) {
@@ -172,23 +164,6 @@ pub fn give_out(edit households: Households, visits: [Visit]) {
   }
 }
 
-// Returns why a visit that's out shouldn't be made, or none if it should.
-pub fn reason_to_stop(visit: Visit, household: Household, team: [Interviewer]) -> StopReason? {
-  claim (result is not none) == is_wrong(visit, household, team)
-  claim if result is some(reason) { is_first_reason(reason, visit, household, team) }
-
-  if household.appointment() is some(agreed) and visit.slot.is_before(agreed) {
-    return :before_appointment
-  }
-
-  // A standing trip that doesn't govern ends by the appointment's date, so it stops nothing more.
-  if household.governing_trip() is some(back) and visit.slot.date < back { return :before_return }
-
-  languages = household.languages()
-  lacks_language = team.any(one => one.id == visit.interviewer and not one.can_interview(languages))
-  if lacks_language { :no_shared_language } else { none }
-}
-
 // The household may be visited in the slot for that purpose, and the interviewer speaks its
 // language.
 pub spec fn is_proper(
@@ -205,43 +180,6 @@ pub spec fn is_proper(
     and any interviewer in team {
       interviewer.id == visit.interviewer and interviewer.can_interview(household.languages())
     }
-}
-
-pub spec fn is_wrong(visit: Visit, household: Household, team: [Interviewer]) -> Bool {
-  is_before_appointment(visit, household)
-    or is_before_return(visit, household)
-    or has_no_shared_language(visit, household, team)
-}
-
-pub spec fn is_first_reason(
-  reason: StopReason,
-  visit: Visit,
-  household: Household,
-  team: [Interviewer],
-) -> Bool {
-  match reason {
-    :before_appointment => is_before_appointment(visit, household)
-    :before_return =>
-      is_before_return(visit, household) and not is_before_appointment(visit, household)
-    :no_shared_language => has_no_shared_language(visit, household, team)
-      and not is_before_appointment(visit, household)
-      and not is_before_return(visit, household)
-  }
-}
-
-spec fn is_before_appointment(visit: Visit, household: Household) -> Bool {
-  household.appointment() is some(agreed) and visit.slot.number() < agreed.number()
-}
-
-spec fn is_before_return(visit: Visit, household: Household) -> Bool {
-  household.standing_trip() is some(back) and visit.slot.date.day_number() < back.day_number()
-}
-
-spec fn has_no_shared_language(visit: Visit, household: Household, team: [Interviewer]) -> Bool {
-  not household.languages().is_empty() and any interviewer in team {
-    interviewer.id == visit.interviewer
-      and every language in interviewer.languages { not household.languages().has(language) }
-  }
 }
 
 pub spec fn are_to_different_households(visits: [Visit]) -> Bool {

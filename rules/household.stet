@@ -9,7 +9,7 @@ part household/open_visits, household/status, household/trips, household/unreach
 import json { Json }
 import time { Date, days_between }
 import ./protocol { Protocol, Shortfall }
-import ./report { Absence, Language, Report, Whereabouts }
+import ./report { Absence, HouseholdNumber, Language, Report, Whereabouts }
 import ./slot { Slot, TimeOfDay }
 import ./visit { Visit }
 
@@ -31,6 +31,8 @@ pub type Household {
 
 // Older saves have no `hand_backs`, and `load` expects a save to say all that we'd write.
 pub Household is Json { omits_defaults = true }
+
+pub type Households = Map<HouseholdNumber, Household>
 
 pub fn Household.new(batch: Size, languages: [Language]) -> Household {
   Household { batch, listed_languages: languages, reports: [] }

@@ -1,5 +1,5 @@
 // Learns when a village's people come home from their fields and markets.
-import ./household { Household }
+import ./household { Household, Households }
 import ./report { Whereabouts }
 import ./slot { Slot, TimeOfDay }
 
@@ -22,7 +22,13 @@ const weight_of_guess = 2.0
 
 pub fn Rhythm.new() -> Rhythm { Rhythm {} }
 
-pub fn Rhythm.learn_from(edit self, household: Household) {
+pub fn Rhythm.of(households: Households) -> Rhythm {
+  var rhythm = Rhythm()
+  for _, household in households { rhythm.learn_from(household) }
+  rhythm
+}
+
+fn Rhythm.learn_from(edit self, household: Household) {
   if not household.reports.any(report => report.outcome is :away(_)) { return }
   named = places_named(household)
   for report in household.reports {
