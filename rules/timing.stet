@@ -1,5 +1,5 @@
 // Decides which households are due a visit in a slot.
-import ./household { Household }
+import ./household { Household, neighbors_time_has_come }
 import ./protocol { Protocol }
 import ./rhythm { Rhythm }
 import ./slot { Slot }
@@ -49,18 +49,6 @@ pub fn purpose_of_visit(
   last_visit = household.last_visit() else return :first_visit
   if not last_visit.is_before(slot) { return none }
   if household.awaits_speaker() { return :language_callback }
-
-  // The time that neighbors gave has come by any later slot at that time of day.
-  prove if household.is_untried_neighbors_time(slot.time)
-      and household.slot_of_neighbors_time() is some(back) {
-    back.time == slot.time and back.number() < last_visit.number() + 4
-  }
-
-  prove if household.is_untried_neighbors_time(slot.time)
-      and household.slot_of_neighbors_time() is some(back) {
-    not slot.is_before(back)
-  }
-
   if is_time_to_revisit(household, last_visit, slot, protocol, rhythm) { :revisit } else { none }
 }
 
@@ -71,35 +59,70 @@ fn is_time_to_revisit(
   protocol: Protocol,
   rhythm: Rhythm,
 ) -> Bool {
+  proved require household.last_visit() == last_visit and last_visit.is_before(slot)
+  claim if result and household.slot_of_neighbors_time() is some(back) { not slot.is_before(back) }
   claim if household.was_tried_as_required(protocol) {
     result
-      == (protocol.working_times.has(slot.time)
-        and household.is_untried_neighbors_time(slot.time)
-        and if household.slot_of_neighbors_time() is some(back) { not slot.is_before(back) })
+      == (protocol.working_times.has(slot.time) and household.is_untried_neighbors_time(slot.time))
   }
 
+  proof neighbors_time_has_come(household, slot)
   if household.slot_of_neighbors_time() is some(back) and slot.is_before(back) { return false }
 
-  // After its required attempts, a household is open only for the time that neighbors gave.
-  if household.shortfall(protocol).is_zero() {
-    return household.untried_neighbors_time(protocol) == slot.time
+  match kind_of_revisit(household, slot, protocol) {
+    :pointless => false
+    :ordinary => suits_ordinary_revisit(household, last_visit, slot, protocol, rhythm)
+    :last_required => suits_last_required_revisit(household, slot, protocol, rhythm)
+    :extra => suits_extra_revisit(household, slot, protocol)
   }
+}
 
+// What a revisit in some slot would do toward the required attempts, if it were a miss.
+type RevisitKind =
+  // It would repeat a time of day or a date, and so add to the attempts that are needed.
+  | pointless
+  | ordinary
+  // It would complete them.
+  | last_required
+  // They're already complete.
+  | extra
+
+fn kind_of_revisit(household: Household, slot: Slot, protocol: Protocol) -> RevisitKind {
+  if household.shortfall(protocol).is_zero() { return :extra }
   misses = household.misses()
-  if not protocol.is_worth_an_attempt(misses, slot) { return false }
+  if not protocol.is_worth_an_attempt(misses, slot) { return :pointless }
+  if protocol.shortfall(misses + [slot]).is_zero() { :last_required } else { :ordinary }
+}
 
-  // The last required attempt waits for its best time, however long that takes. An untried time
-  // that neighbors gave is best, or only those who keep the usual hours would be found.
-  score = timeliness(household, slot, protocol, rhythm)
-  if protocol.shortfall(misses + [slot]).is_zero() {
-    return if household.untried_neighbors_time(protocol) is some(time) {
-      slot.time == time
-    } else {
-      score >= 1.0
-    }
+// An ordinary revisit waits for a fairly good time, but not for long.
+fn suits_ordinary_revisit(
+  household: Household,
+  last_visit: Slot,
+  slot: Slot,
+  protocol: Protocol,
+  rhythm: Rhythm,
+) -> Bool {
+  timeliness(household, slot, protocol, rhythm) >= fair_timeliness
+    or slot.days_since(last_visit) > patience_days
+}
+
+// The last required attempt waits for its best time, however long that takes. An untried neighbors'
+// time is best, or only those who keep the usual hours would be found.
+fn suits_last_required_revisit(
+  household: Household,
+  slot: Slot,
+  protocol: Protocol,
+  rhythm: Rhythm,
+) -> Bool {
+  match household.untried_neighbors_time(protocol) {
+    some(time) => slot.time == time
+    none => timeliness(household, slot, protocol, rhythm) >= 1.0
   }
+}
 
-  score >= fair_timeliness or slot.days_since(last_visit) > patience_days
+// After its required attempts, a household is open only for an untried neighbors' time.
+fn suits_extra_revisit(household: Household, slot: Slot, protocol: Protocol) -> Bool {
+  household.untried_neighbors_time(protocol) == slot.time
 }
 
 // Compares this slot with the best time of day at which the team could usefully come, and is 1 if
