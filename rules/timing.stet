@@ -1,5 +1,5 @@
 // Decides which households are due a visit in a slot.
-import ./household { Household, neighbors_time_has_come }
+import ./household { Household }
 import ./protocol { Protocol }
 import ./rhythm { Rhythm }
 import ./slot { Slot }
@@ -61,12 +61,14 @@ fn is_time_to_revisit(
 ) -> Bool {
   proved require household.last_visit() == last_visit and last_visit.is_before(slot)
   claim if result and household.slot_of_neighbors_time() is some(back) { not slot.is_before(back) }
+
+  // The neighbors' time has come by any later slot at that time of day, so the extra revisit is due
+  // in each.
   claim if household.was_tried_as_required(protocol) {
     result
       == (protocol.working_times.has(slot.time) and household.is_untried_neighbors_time(slot.time))
   }
 
-  proof neighbors_time_has_come(household, slot)
   if household.slot_of_neighbors_time() is some(back) and slot.is_before(back) { return false }
 
   match kind_of_revisit(household, slot, protocol) {

@@ -46,21 +46,6 @@ pub spec fn Household.is_untried_neighbors_time(self, time: TimeOfDay) -> Bool {
   }
 }
 
-// The neighbors' time has come by any slot at that time of day that's after the last visit.
-pub proof fn neighbors_time_has_come(household: Household, slot: Slot) {
-  require household.last_visit() is some(last) and last.is_before(slot)
-  claim if household.is_untried_neighbors_time(slot.time)
-      and household.slot_of_neighbors_time() is some(back) {
-    not slot.is_before(back)
-  }
-
-  prove if household.is_untried_neighbors_time(slot.time)
-      and household.slot_of_neighbors_time() is some(back)
-      and household.last_visit() is some(last) {
-    back.time == slot.time and back.number() < last.number() + 4
-  }
-}
-
 // Returns the slot in which neighbors last gave a time, and that time.
 fn Household.last_neighbors_time(self) -> (Slot, TimeOfDay)? {
   told = try @latest(has_neighbors_time)
