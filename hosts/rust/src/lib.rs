@@ -5,6 +5,11 @@ use residents::Residents;
 use std::error::Error;
 use stet_revisit::*;
 
+/// Has `cargo test` run the example in README.md.
+#[cfg(doctest)]
+#[doc = include_str!("../../../README.md")]
+struct Readme;
+
 pub const TIMES: [TimeOfDay; 4] =
     [TimeOfDay::Morning, TimeOfDay::Midday, TimeOfDay::Afternoon, TimeOfDay::Evening];
 
